@@ -1,0 +1,25 @@
+# Notes
+
+## Open questions about the spec
+- Is `-` standard input, and are `--`, `--help` and `--start=…` options? The spec names none of
+  them, so every argument that begins with a dash, other than `--start`, is a `usage` failure.
+  A file with such a name is written `./-name`.
+- What if the roster can't be written? The table of failures has no row for it. The tool says
+  `cannot write` and exits 1.
+
+## Rules that must always hold
+1. Every minute of the week belongs to exactly one farm, whenever the week starts.
+2. My share is less than a minute from what my acres entitle me to, and no minute of the pool is lost.
+3. Nobody gets a leftover minute ahead of me without a better right to it, and a smaller farm never
+   gets a larger share than mine.
+4. My turn is always longer than the time that it takes to fill my channel.
+5. A roster is refused only when R4 or R6 says so, and never given when they do.
+6. A mistake in the input never gives a roster, or part of one. It gives one line that says where.
+
+## Other rules
+- A space is U+0020 alone. A tab, or a CR that no LF follows, makes its line malformed.
+- Numbers may have any number of leading zeros.
+- Blank lines may come before the header. Input that has nothing else gives `no farms`.
+- `cannot read` outranks the line faults, so the input is read to its end even after a bad line.
+- An empty FILE, or one whose path leads through a plain file, is a `missing file`. A folder is
+  `cannot read`.

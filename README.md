@@ -1,0 +1,3 @@
+# roster
+
+Divides a canal's weekly rotation (warabandi) among farms by acreage, as SPEC.md describes.
