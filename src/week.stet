@@ -1,0 +1,31 @@
+// Times of the week, such as "Mon 06:00".
+
+const minutes_per_day = 24 * 60
+pub const minutes = 7 * minutes_per_day
+
+const day_names: List<Text> = ["Mon", "Tue", "Wed", "Thu", "Fri", "Sat", "Sun"]
+
+// Minutes since Monday 00:00.
+pub type Time = Int where 0 <= it < minutes
+
+// Sunday wraps to Monday (R8).
+pub fn later(time: Time, by_minutes: Size) -> Time { (time + by_minutes) % minutes }
+
+pub fn parse(text: Str) -> Time? {
+  (day_name, some(clock)) = text.cut(' ') else return none
+  (hours, some(past)) = clock.cut(':') else return none
+  day = try day_names.find_where(name => name == day_name)
+  hour = try two_digits(hours, below: 24)
+  minute = try two_digits(past, below: 60)
+  day * minutes_per_day + hour * 60 + minute
+}
+
+fn two_digits(text: Str, below: Int) -> Int? {
+  number = try text.parse_digits(10)
+  if text.size == 2 and number < below { number } else { none }
+}
+
+pub fn format(time: Time) -> Text {
+  hour = time % minutes_per_day / 60
+  "{day_names[time / minutes_per_day]} {hour.zero_pad(2)}:{(time % 60).zero_pad(2)}"
+}
