@@ -14,6 +14,9 @@ pub fn apportion(pool: Int, areas: [Int]) -> List<Int> {
   claim result.size == areas.size and result.sum() == pool
   claim every i in 0..areas.size { -whole < pool * areas[i] - result[i] * whole < whole }
 
+  // No share is negative, or more than the pool.
+  claim every share in result { 0 <= share <= pool }
+
   // P2: one share is rounded up and another down only if the first has the better right.
   claim every up in 0..areas.size {
     every down in 0..areas.size {

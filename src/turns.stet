@@ -1,0 +1,69 @@
+// Works out how long each farm's turn is (R4, R6 and R7).
+import ./shares { apportion }
+import ./week
+
+pub const max_farms = 1000
+
+pub type Area = Int where 1 <= it <= 9_999_999  // In hundredths of an acre.
+pub type Minutes = Int where 0 <= it <= 10_079
+
+pub data Farm { area: Area, fill: Minutes, drain: Minutes }
+
+// Both are in minutes.
+pub data Turn { share: Int, length: Int }
+
+pub type Refusal =
+  | no_water
+  | too_short(Int)  // The place of the first farm whose share doesn't exceed its drain.
+
+// Returns each farm's turn, or fails with a Refusal.
+pub fn plan(farms: [Farm]) -> List<Turn> {
+  require 1 <= farms.size <= max_farms
+  claim never panics
+  claim terminates
+
+  spec all_fills = farms.sum(farm => farm.fill)
+  spec due =
+    apportion(10080 - all_fills + farms.sum(farm => farm.drain), farms.map(farm => farm.area))
+
+  // P3: it gives turns exactly when neither R4 nor R6 refuses.
+  claim succeeds == (all_fills < 10080 and every i, farm in farms { due[i] > farm.drain })
+
+  // P3: they total a week, and each exceeds its fill.
+  claim if succeeds {
+    result.size == farms.size and result.sum(turn => turn.length) == 10080
+  }
+
+  claim if succeeds {
+    every i, farm in farms { result[i].length > farm.fill }
+  }
+
+  // R5 and R7: each farm gets its own share, with its own credit and debit.
+  claim if succeeds {
+    every i, farm in farms {
+      result[i].share == due[i] and result[i].length == due[i] + farm.fill - farm.drain
+    }
+  }
+
+  // A refusal gives the right reason, and names the first farm that's short.
+  claim (fails Refusal.no_water) == (all_fills >= 10080)
+  claim if fails Refusal.too_short(at) {
+    0 <= at < farms.size
+      and due[at] <= farms[at].drain
+      and every i in 0..at { due[i] > farms[i].drain }
+  }
+
+  fills = farms.sum(farm => farm.fill)
+  if fills >= week.minutes { fail Refusal.no_water }
+  pool = week.minutes - fills + farms.sum(farm => farm.drain)
+  shares = apportion(pool, farms.map(farm => farm.area))
+
+  var turns = List<Turn>()
+  for at, farm in farms {
+    share = shares[at]
+    if share <= farm.drain { fail Refusal.too_short(at) }
+    turns.push(Turn { share, length: share + farm.fill - farm.drain })
+  }
+
+  turns
+}
