@@ -1,0 +1,101 @@
+// Reads the list of farms, and finds the first thing that's wrong with it.
+import ./rows { Row, Splitter }
+import ./turns { Area, Farm, Minutes, max_farms }
+
+const header: List<Text> = ["farm", "acres", "fill", "drain"]
+const max_name_code_points = 60
+
+pub data NamedFarm { name: Text, farm: Farm }
+
+pub type Fault =
+  | malformed(line_number: Int)
+  | duplicate(line_number: Int)
+  | too_many_farms(line_number: Int)
+  | no_farms
+
+// Takes the input in pieces, which may be cut anywhere.
+pub type Parser {
+  splitter: Splitter,
+  has_header: Bool = false,
+  farms: List<NamedFarm> = [],
+  fault: Fault? = none,
+}
+
+pub fn Parser.new() -> Parser { Parser { splitter: Splitter.new() } }
+
+// A fault is kept for `finish`, so that the caller reads on: "cannot read" outranks it.
+pub fn Parser.add(edit self, piece: [u8]) {
+  if @fault is not none { return }
+  for byte in piece {
+    @add_byte(byte) catch fault {
+      @fault = fault
+      return
+    }
+  }
+}
+
+// Returns the farms in watering order, or fails with the first Fault.
+pub fn Parser.finish(take self) -> List<NamedFarm> {
+  if @fault is some(fault) { fail fault }
+  last = @splitter.finish() catch e { fail Fault.malformed(e.line_number) }
+  if last is some(row) { @add_row(row) }
+  if @farms.is_empty() { fail Fault.no_farms }
+  @farms
+}
+
+fn Parser.add_byte(edit self, byte: u8) {
+  ended = @splitter.add(byte) catch e { fail Fault.malformed(e.line_number) }
+  if ended is some(row) { @add_row(row) }
+}
+
+fn Parser.add_row(edit self, row: Row) {
+  if not @has_header {
+    if not is_header(row.fields) { fail Fault.malformed(row.line_number) }
+    @has_header = true
+    return
+  }
+
+  named = parse_farm(row.fields) else fail Fault.malformed(row.line_number)
+  if @farms.any(earlier => earlier.name == named.name) { fail Fault.duplicate(row.line_number) }
+  if @farms.size == max_farms { fail Fault.too_many_farms(row.line_number) }
+  @farms.push(named)
+}
+
+fn is_header(fields: [List<u8>]) -> Bool { fields == header.map(word => copy word.bytes) }
+
+fn parse_farm(fields: [List<u8>]) -> NamedFarm? {
+  [name, acres, fill, drain] = fields else return none
+  NamedFarm {
+    name: try parse_name(name),
+    farm: Farm {
+      area: try parse_area(acres),
+      fill: try parse_minutes(fill),
+      drain: try parse_minutes(drain),
+    },
+  }
+}
+
+fn parse_name(field: [u8]) -> Str? {
+  name = try field.utf8()
+  if field.any(byte => byte is 0x00..=0x1f | 0x7f | '"') { return none }
+  if 1 <= name.char_count() <= max_name_code_points { name } else { none }
+}
+
+// Reads acres, such as "2.5", as hundredths (R3).
+fn parse_area(field: [u8]) -> Area? {
+  (whole, decimals) = field.cut('.')
+  acres = try whole.parse_digits(10)
+  hundredths = if decimals is some(digits) { try parse_hundredths(digits) } else { 0 }
+  Area.of(try (try acres.checked_mul(100)).checked_add(hundredths))
+}
+
+fn parse_hundredths(digits: [u8]) -> Int? {
+  number = try digits.parse_digits(10)
+  match digits.size {
+    1 => number * 10
+    2 => number
+    else => none
+  }
+}
+
+fn parse_minutes(field: [u8]) -> Minutes? { Minutes.of(try field.parse_digits(10)) }
