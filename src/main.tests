@@ -1,0 +1,103 @@
+// These tests run the real main on a simulated machine.
+import server/scenarios { CommandResult, run_command, write_file }
+
+const top = "farm,acres,fill,drain\n"
+const usage = `usage: roster [--start "Ddd HH:MM"] [FILE]`
+
+fn with_tool(scene: fn()) { scenarios.run(main, autostart: false, scene) }
+
+fn printed(lines: [Str]) -> CommandResult {
+  CommandResult { stdout: "farm,start,end,share,turn\n{lines.join("\n")}\n" }
+}
+
+fn refused(exit_code: Int, message: Str) -> CommandResult {
+  CommandResult { exit_code, stderr: "roster: {message}\n" }
+}
+
+test "the owner's examples of rosters" with scenarios {
+  with_tool(() => {
+    write_file("farms.csv", "{top}Ali,10,30,0\nBano,20,20,0\nChand,30,10,40\n")
+    expect run_command("farms.csv") == printed([
+      "Ali,Mon 06:00,Tue 10:27,1677,1707",
+      "Bano,Tue 10:27,Thu 18:40,3353,3373",
+      "Chand,Thu 18:40,Mon 06:00,5030,5000",
+    ])
+
+    expect run_command("", input: "{top}Solo,2.5,45,15\n")
+      == printed(["Solo,Mon 06:00,Mon 06:00,10050,10080"])
+
+    expect run_command("--start 'Sun 23:30'", input: "{top}A,1,1,0\nB,1,0,0\n")
+      == printed(["A,Sun 23:30,Thu 11:31,5040,5041", "B,Thu 11:31,Sun 23:30,5039,5039"])
+
+    expect run_command(
+      "--start 'Mon 00:00'",
+      input: "farm,acres,fill,drain\r\n\r\n North Field , 0.5 ,0,0\r\nB,1.25,0,0\r\nC,1.75,0,0",
+    )
+      == printed([
+        "North Field,Mon 00:00,Tue 00:00,1440,1440",
+        "B,Tue 00:00,Thu 12:00,3600,3600",
+        "C,Thu 12:00,Mon 00:00,5040,5040",
+      ])
+
+    expect run_command("", input: "{top}A,99,0,0\nB,1,0,101\n")
+      == printed(["A,Mon 06:00,Mon 05:59,10079,10079", "B,Mon 05:59,Mon 06:00,102,1"])
+  })
+}
+
+test "the owner's examples of failures" with scenarios {
+  with_tool(() => {
+    expect run_command("", input: "{top}A,99,0,0\nB,1,0,102\n") == refused(5, "too short: B")
+    expect run_command("", input: "{top}A,1,5040,0\nB,1,5040,60\n") == refused(5, "no water")
+    expect run_command("", input: "{top}A,1,0,0\n\nA,2,0,0\n") == refused(4, "line 4: duplicate")
+    expect run_command("", input: "{top}A,1.234,0,0\n") == refused(4, "line 2: malformed")
+    expect run_command("", input: "{top}") == refused(4, "no farms")
+    expect run_command("absent.csv")
+      == refused(3, "missing file: \"absent.csv\": no such file or folder")
+    expect run_command("--start 'Mon 24:00'", input: "{top}A,1,0,0\n") == refused(2, usage)
+  })
+}
+
+test "arguments come in any order, and FILE replaces standard input" with scenarios {
+  with_tool(() => {
+    write_file("in", "{top}A,1,0,0\n")
+    for arguments in ["in --start 'Wed 12:05'", "--start 'Wed 12:05' in"] {
+      expect run_command(arguments, input: "junk") == printed(["A,Wed 12:05,Wed 12:05,10080,10080"])
+    }
+  })
+}
+
+test "a bad command line is reported before a missing file" with scenarios {
+  with_tool(() => {
+    for arguments in [
+      "absent other",
+      "absent --start",
+      "absent --start Mon 06:00",
+      "--start absent",
+      "--start 'Mon 06:00' absent --start 'Mon 06:00'",
+      "--start --start 'Mon 06:00'",
+      "absent -x",
+      "--help",
+      "-",
+      "-- absent",
+      "'--start=Mon 06:00'",
+    ] {
+      expect run_command(arguments) == refused(2, usage)
+    }
+  })
+}
+
+test "a bad line is reported before a refusal" with scenarios {
+  with_tool(() => {
+    dry = top + List.filled_by(1000, i => "F{i},1,11,0\n").join("")
+    expect run_command("", input: dry) == refused(5, "no water")
+    expect run_command("", input: "{dry}Z,1,0,0") == refused(4, "line 1002: too many farms")
+  })
+}
+
+test "a name that's too short of water is printed as it is" with scenarios {
+  with_tool(() => {
+    name = "B \\ \u{85}\u{200f}بانو"
+    expect run_command("", input: "{top}A,99,0,0\n{name},1,0,200")
+      == refused(5, "too short: {name}")
+  })
+}
