@@ -61,7 +61,10 @@ fn read_farms(file: Path?) -> List<NamedFarm> {
 }
 
 fn is_missing_file(error: io.Error, options: Options) -> Bool {
-  options.file is not none and error.reason is :missing | :not_folder
+  file = options.file else return false
+
+  // An empty argument makes an invalid Path, and no file has that name.
+  error.reason is :missing | :not_folder or not file.is_valid()
 }
 
 fn describe(fault: Fault) -> Text {

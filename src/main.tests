@@ -1,4 +1,6 @@
 // These tests run the real main on a simulated machine.
+import io
+import system { FakeDisk }
 import server/scenarios { CommandResult, run_command, write_file }
 
 const top = "farm,acres,fill,drain\n"
@@ -100,4 +102,41 @@ test "a name that's too short of water is printed as it is" with scenarios {
     expect run_command("", input: "{top}A,99,0,0\n{name},1,0,200")
       == refused(5, "too short: {name}")
   })
+}
+
+test "a name that leads to no file is missing, and a folder can't be read" with scenarios {
+  with_tool(() => {
+    write_file("folder/in", top)
+    for name in ["''", "folder/absent", "folder/in/below"] {
+      outcome = run_command(name)
+      expect outcome.exit_code == 3 and outcome.stdout == ""
+      expect outcome.stderr.starts_with("roster: missing file: ")
+    }
+
+    expect run_command("folder") == refused(3, `cannot read: "folder": it's a folder`)
+  })
+}
+
+// Gives a malformed line, and then fails.
+shared type BreakingStdin { has_given_line: Bool = false }
+
+BreakingStdin is Stdin {
+  fn read(edit self, _max_bytes: Int) -> Stdin.read {
+    if replace(edit @has_given_line, true) { :failed(:other) } else { :ok(['x', '\n']) }
+  }
+
+  fn read_into(edit self, edit into: [u8]) -> Stdin.read_into {
+    if replace(edit @has_given_line, true) { return :failed(:other) }
+    into[0] = 'x'
+    into[1] = '\n'
+    :ok(2)
+  }
+
+  fn open_file(self) -> Stdin.open_file { :stream }
+  fn stat_file(self) -> Stdin.stat_file { :stream }
+}
+
+test "a failed read outranks an earlier bad line"
+    with Stdin = BreakingStdin {}, Fs, Disk, FileInfo, FileControl = FakeDisk.new() {
+  expect read_farms(none) fails io.Error { reason: :other, .. }
 }
