@@ -46,6 +46,8 @@ pub fn apportion(pool: Int, areas: [Int]) -> List<Int> {
   var shares = List<Int>(), owed = List<i128>(), leftover = pool
   for at, area in areas {
     invariant shares.size == at and owed.size == at
+
+    // This is what ties the remainders to the claims.
     invariant every i in 0..at { owed[i] == pool * areas[i] - shares[i] * total }
     invariant every i in 0..at { 0 <= owed[i] < total and shares[i] >= 0 }
     invariant 0 <= leftover <= pool and leftover == pool - shares.sum()
@@ -58,7 +60,6 @@ pub fn apportion(pool: Int, areas: [Int]) -> List<Int> {
     prove areas[..at + 1].sum() <= total
     prove owed.sum() >= 0
     proof scaling_keeps_order(areas[..at + 1].sum(), total, pool)
-    proof scaling_keeps_order(shares.sum(), pool, total)
     leftover -= share
   }
 
@@ -75,6 +76,8 @@ pub fn apportion(pool: Int, areas: [Int]) -> List<Int> {
     }
 
     winner = first_largest(owed)
+
+    // While a minute is left, somebody is still owed part of one.
     prove owed[winner] > 0
     shares[winner] += 1
     owed[winner] -= total
