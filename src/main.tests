@@ -1,6 +1,7 @@
 // These tests run the real main on a simulated machine.
 import io
-import system { FakeDisk }
+import system { FakeDisk, FakeEnv, FakeStdin, FakeStdout, FsError }
+import unix { FakeStderr }
 import server/scenarios { CommandResult, run_command, write_file }
 
 const top = "farm,acres,fill,drain\n"
@@ -14,6 +15,13 @@ fn printed(lines: [Str]) -> CommandResult {
 
 fn refused(exit_code: Int, message: Str) -> CommandResult {
   CommandResult { exit_code, stderr: "roster: {message}\n" }
+}
+
+// For a failure whose line ends in the system's own words.
+fn expect_failure(outcome: CommandResult, exit_code: Int, words: Str) {
+  expect outcome.exit_code == exit_code and outcome.stdout == ""
+  expect outcome.stderr.starts_with("roster: {words}: ")
+  expect outcome.stderr.ends_with("\n") and outcome.stderr.count("\n") == 1
 }
 
 test "the owner's examples of rosters" with scenarios {
@@ -139,4 +147,33 @@ BreakingStdin is Stdin {
 test "a failed read outranks an earlier bad line"
     with Stdin = BreakingStdin {}, Fs, Disk, FileInfo, FileControl = FakeDisk.new() {
   expect read_farms(none) fails io.Error { reason: :other, .. }
+}
+
+// Runs main with no arguments. Each stream that's given an error fails with it.
+fn run_with_broken_streams(
+  input: Str,
+  stdout: FsError? = none,
+  stderr: FsError? = none,
+) -> CommandResult {
+  with Env = FakeEnv.new(),
+      Stdin = FakeStdin.new(input),
+      Stdout, Console = FakeStdout.new(),
+      Stderr = FakeStderr.new(),
+      Fs, Disk, FileInfo, FileControl = FakeDisk.new() {
+    if stdout is some(error) { Stdout.write_unbuffered.answer_next(:failed(error)) }
+    if stderr is some(error) { Stderr.write.answer_next(:failed(error)) }
+    exit_code = main()
+    CommandResult { exit_code, stdout: Stdout.out.utf8_lossy(), stderr: Stderr.bytes.utf8_lossy() }
+  }
+}
+
+test "a roster that can't be written is a failure, whatever the reason" {
+  outcome = run_with_broken_streams("{top}A,1,0,0\n", stdout: each(FsError.all))
+  expect_failure(outcome, 1, "cannot write")
+}
+
+test "a failure keeps its exit code when its message can't be written" {
+  expect run_with_broken_streams("junk", stderr: :full) == CommandResult { exit_code: 4 }
+  expect run_with_broken_streams("{top}A,1,0,0", stdout: :full, stderr: :full)
+    == CommandResult { exit_code: 1 }
 }

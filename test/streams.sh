@@ -1,0 +1,39 @@
+#!/bin/sh
+# Runs the built program, $PROGRAM, on real streams that fail. It starts in an empty folder.
+set -eu
+
+# Runs the program, and leaves its exit code and its standard error in files.
+run() {
+  status=0
+  "$PROGRAM" "$@" 2> err || status=$?
+  echo "$status" > code
+}
+
+# Checks that the last run exited with $1, and wrote one line that has the words $2.
+expect_failure() {
+  if [ "$(cat code)" -ne "$1" ] || [ "$(wc -l < err)" -ne 1 ] || ! grep -q "^roster: $2: " err; then
+    echo "expected $1 and '$2', but got $(cat code) and '$(cat err)'" >&2
+    exit 1
+  fi
+}
+
+printf 'farm,acres,fill,drain\nA,1,0,0\n' > one.csv
+
+# Standard output is closed, or on a full disk.
+run one.csv >&-
+expect_failure 1 'cannot write'
+if [ -c /dev/full ]; then
+  run one.csv > /dev/full
+  expect_failure 1 'cannot write'
+fi
+
+# Nobody is left to read the pipe. The input only comes once the reader has closed its end.
+mkfifo input
+run < input | { exec <&-; cat one.csv > input; }
+expect_failure 1 'cannot write'
+
+# There's room for only the first part of the roster.
+{ echo farm,acres,fill,drain; seq -f 'F%g,1,0,0' 1000; } > many.csv
+(trap '' XFSZ; ulimit -f 2; run many.csv > out)
+test -s out
+expect_failure 1 'cannot write'
