@@ -20,6 +20,8 @@ pub type Parser {
   farms: List<NamedFarm> = [],
   fault: Fault? = none,
 }
+  // However many lines there are, at most 1000 farms are held, each with a short name.
+  claim @farms.size <= 1000 and every named in @farms { named.name.size <= 240 }
 
 pub fn Parser.new() -> Parser { Parser { splitter: Splitter.new() } }
 

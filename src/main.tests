@@ -1,6 +1,7 @@
 // These tests run the real main on a simulated machine.
 import io
 import system { FakeDisk, FakeEnv, FakeStdin, FakeStdout, FsError }
+import tasks
 import unix { FakeStderr }
 import server/scenarios { CommandResult, run_command, write_file }
 
@@ -176,4 +177,24 @@ test "a failure keeps its exit code when its message can't be written" {
   expect run_with_broken_streams("junk", stderr: :full) == CommandResult { exit_code: 4 }
   expect run_with_broken_streams("{top}A,1,0,0", stdout: :full, stderr: :full)
     == CommandResult { exit_code: 1 }
+}
+
+// Reads `head` and then 4 MB of `filler`, with 500 KB of memory. The fakes hold the input outside
+// that limit, and going over it fails the test.
+fn read_flood(file: Path?, head: Str, filler: Str) -> List<NamedFarm> {
+  input = "{head}{filler.repeat(4_000_000 / filler.size)}"
+  with Stdin = FakeStdin.new(input), Fs, Disk, FileInfo, FileControl = FakeDisk.new() {
+    Fs.write_file("in", input)
+    tasks.isolated(limits: tasks.Limits { memory: 500_000 }, () => read_farms(file))
+  }
+}
+
+test "memory doesn't grow with the input" {
+  file: Path? = if each(true, false) { "in" } else { none }
+  for filler in [" ", "0", " \r\n\n"] { expect read_flood(file, "{top}A,1,0,0", filler).size == 1 }
+  for filler in [",", "x"] {
+    expect read_flood(file, top, filler) fails Fault.malformed(2)
+  }
+
+  expect read_flood(file, top, "A,1,0,0\n") fails Fault.duplicate(3)
 }

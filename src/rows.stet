@@ -20,6 +20,9 @@ pub type Splitter {
   field: List<u8> = [],
   is_after_cr: Bool = false,
 }
+  // However long a line is, at most five short fields of it are held.
+  claim @field.size <= 240
+  claim @fields.size <= 4 and every ended in @fields { ended.size <= 240 }
 
 pub fn Splitter.new() -> Splitter { Splitter {} }
 
