@@ -77,6 +77,15 @@ test "arguments come in any order, and FILE replaces standard input" with scenar
   })
 }
 
+test "only a leading dash makes an option, and a FILE may look like a time" with scenarios {
+  with_tool(() => {
+    for name in ["north-side.csv", "./--start", "Wed 12:05"] {
+      write_file(name.trim_prefix("./"), "{top}A,1,0,0\n")
+      expect run_command("'{name}'") == printed(["A,Mon 06:00,Mon 06:00,10080,10080"])
+    }
+  })
+}
+
 test "a bad command line is reported before a missing file" with scenarios {
   with_tool(() => {
     for arguments in [
@@ -116,13 +125,19 @@ test "a name that's too short of water is printed as it is" with scenarios {
 test "a name that leads to no file is missing, and a folder can't be read" with scenarios {
   with_tool(() => {
     write_file("folder/in", top)
-    for name in ["''", "folder/absent", "folder/in/below"] {
-      outcome = run_command(name)
-      expect outcome.exit_code == 3 and outcome.stdout == ""
-      expect outcome.stderr.starts_with("roster: missing file: ")
+    for name in ["''", "folder/absent", "folder/in/below", "'two\nlines'"] {
+      expect_failure(run_command(name), 3, "missing file")
     }
 
     expect run_command("folder") == refused(3, `cannot read: "folder": it's a folder`)
+  })
+}
+
+test "a file that's there but forbidden can't be read" with scenarios {
+  with_tool(() => {
+    write_file("in", "{top}A,1,0,0\n")
+    scenarios.main_host().edit_disk(disk => { disk.denied = ["in"] })
+    expect_failure(run_command("in"), 3, "cannot read")
   })
 }
 
@@ -153,6 +168,7 @@ test "a failed read outranks an earlier bad line"
 // Runs main with no arguments. Each stream that's given an error fails with it.
 fn run_with_broken_streams(
   input: Str,
+  stdin: FsError? = none,
   stdout: FsError? = none,
   stderr: FsError? = none,
 ) -> CommandResult {
@@ -161,11 +177,16 @@ fn run_with_broken_streams(
       Stdout, Console = FakeStdout.new(),
       Stderr = FakeStderr.new(),
       Fs, Disk, FileInfo, FileControl = FakeDisk.new() {
+    if stdin is some(error) { Stdin.read_into.answer_next(:failed(error)) }
     if stdout is some(error) { Stdout.write_unbuffered.answer_next(:failed(error)) }
     if stderr is some(error) { Stderr.write.answer_next(:failed(error)) }
     exit_code = main()
     CommandResult { exit_code, stdout: Stdout.out.utf8_lossy(), stderr: Stderr.bytes.utf8_lossy() }
   }
+}
+
+test "standard input that fails can't be read, and is never a missing file" {
+  expect_failure(run_with_broken_streams(top, stdin: each(FsError.all)), 3, "cannot read")
 }
 
 test "a roster that can't be written is a failure, whatever the reason" {

@@ -21,3 +21,15 @@ test "anything else isn't a time" {
   expect parse(each("Mon 24:00", "Mon 06:60", "Mon 6:00", "Mon 06:0", "Mon 006:00")) is none
   expect parse(each("Mon +6:00", "Mon -0:00", "Mon 06:00:00", "Mon ٦:00")) is none
 }
+
+test "a time with a part cut out or replaced is read only if it's still exactly a time" {
+  time = each("Mon 06:00", "Sun 23:59")
+  for from in 0..=time.size {
+    for to in from..=time.size {
+      for patch in ["", " ", ":", "0", "4", "6", "+", "x"] {
+        text = "{time[..from]}{patch}{time[to..]}"
+        if parse(text) is some(parsed) { expect format(parsed) == text }
+      }
+    }
+  }
+}

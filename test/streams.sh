@@ -37,3 +37,13 @@ expect_failure 1 'cannot write'
 (trap '' XFSZ; ulimit -f 2; run many.csv > out)
 test -s out
 expect_failure 1 'cannot write'
+
+# Standard input is closed or is a folder, or FILE is a link to itself.
+run <&- > out
+expect_failure 3 'cannot read'
+run < . >> out
+expect_failure 3 'cannot read'
+ln -s loop loop
+run loop >> out
+expect_failure 3 'cannot read'
+test ! -s out
