@@ -22,11 +22,15 @@ pub type Parser {
 }
   // However many lines there are, at most 1000 farms are held, each with a short name.
   claim @farms.size <= 1000 and every named in @farms { named.name.size <= 240 }
+  claim has_unique_names(@farms)
 
 pub fn Parser.new() -> Parser { Parser { splitter: Splitter.new() } }
 
 // A fault is kept for `finish`, so that the caller reads on: "cannot read" outranks it.
 pub fn Parser.add(edit self, piece: [u8]) {
+  // Nothing that comes later clears or replaces the first fault.
+  claim if old @fault is not none { @fault == old @fault }
+
   if @fault is not none { return }
   for byte in piece {
     @add_byte(byte) catch fault {
@@ -38,6 +42,9 @@ pub fn Parser.add(edit self, piece: [u8]) {
 
 // Returns the farms in watering order, or fails with the first Fault.
 pub fn Parser.finish(take self) -> List<NamedFarm> {
+  claim if succeeds { 1 <= result.size <= 1000 and has_unique_names(result) }
+  claim if old @fault is not none { fails }
+
   if @fault is some(fault) { fail fault }
   last = @splitter.finish() catch e { fail Fault.malformed(e.line_number) }
   if last is some(row) { @add_row(row) }
@@ -51,6 +58,18 @@ fn Parser.add_byte(edit self, byte: u8) {
 }
 
 fn Parser.add_row(edit self, row: Row) {
+  // After the header, each row becomes the next farm, or fails with the first fault that applies.
+  spec before = old @farms
+  claim if old @has_header {
+    match parse_farm(row.fields) {
+      none => fails Fault.malformed(line) and line == row.line_number
+      some(next) if any other in before { other.name == next.name } =>
+        fails Fault.duplicate(line) and line == row.line_number
+      some(_) if before.size == 1000 => fails Fault.too_many_farms(line) and line == row.line_number
+      some(next) => succeeds and @farms == before + [next]
+    }
+  }
+
   if not @has_header {
     if not is_header(row.fields) { fail Fault.malformed(row.line_number) }
     @has_header = true
@@ -66,6 +85,22 @@ fn Parser.add_row(edit self, row: Row) {
 fn is_header(fields: [List<u8>]) -> Bool { fields == header.map(word => copy word.bytes) }
 
 fn parse_farm(fields: [List<u8>]) -> NamedFarm? {
+  // A row is a farm exactly when it has four fields, each in the spec's form and within its limits.
+  claim (result is not none)
+    == (fields.size == 4
+      and is_name(fields[0])
+      and is_acres(fields[1])
+      and is_minutes(fields[2])
+      and is_minutes(fields[3]))
+
+  // Each value is the one that was written in its column (R3).
+  claim if result is some(named) {
+    named.name.bytes == fields[0]
+      and named.farm.area == hundredths_in(fields[1])
+      and named.farm.fill == value_of_digits(fields[2], 10)
+      and named.farm.drain == value_of_digits(fields[3], 10)
+  }
+
   [name, acres, fill, drain] = fields else return none
   NamedFarm {
     name: try parse_name(name),
@@ -101,3 +136,38 @@ fn parse_hundredths(digits: [u8]) -> Int? {
 }
 
 fn parse_minutes(field: [u8]) -> Minutes? { Minutes.of(try field.parse_digits(10)) }
+
+// The rest is SPEC.md's wording, for the claims.
+
+// R2.
+spec fn has_unique_names(farms: [NamedFarm]) -> Bool {
+  every i in 0..farms.size {
+    every j in 0..i { farms[i].name != farms[j].name }
+  }
+}
+
+spec fn is_name(field: [u8]) -> Bool {
+  field.utf8() is not none
+    and 1 <= field.char_count() <= 60
+    and every byte in field { byte >= 32 and byte != 127 and byte != '"' }
+}
+
+spec fn is_acres(field: [u8]) -> Bool {
+  (whole, decimals) = field.cut('.')
+  if decimals is some(digits) and not (is_digits(digits) and digits.size <= 2) { return false }
+  is_digits(whole) and 1 <= hundredths_in(field) <= 9_999_999
+}
+
+spec fn hundredths_in(acres: [u8]) -> Int {
+  (whole, some(decimals)) = acres.cut('.') else return 100 * value_of_digits(acres, 10)
+  100 * value_of_digits(whole, 10)
+    + value_of_digits(decimals, 10) * if decimals.size == 1 { 10 } else { 1 }
+}
+
+spec fn is_minutes(field: [u8]) -> Bool {
+  is_digits(field) and value_of_digits(field, 10) <= 10_079
+}
+
+spec fn is_digits(field: [u8]) -> Bool {
+  field.size > 0 and every byte in field { '0' <= byte <= '9' }
+}

@@ -107,3 +107,12 @@ test "a 1001st farm is too many, unless it has an earlier fault" {
   expect parse("{full}F0,1,0,0\n") fails Fault.duplicate(1002)
   expect parse("{full}Z,0,0,0\n") fails Fault.malformed(1002)
 }
+
+test "the first fault stands, wherever the input is cut" {
+  input = "{top}A,1,0,0\na,1,0,0\nA,1,0,0\nB\nC,1,0,0\n".bytes
+  cut = each(0..=input.size)
+  var parser = Parser.new()
+  parser.add(input[..cut])
+  parser.add(input[cut..])
+  expect parser.finish() fails Fault.duplicate(4)
+}
