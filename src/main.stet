@@ -10,6 +10,33 @@ const default_start: week.Time = 6 * 60  // Mon 06:00
 data Options { start: week.Time, file: Path? }
 
 fn main() -> u8 {
+  // All that's ever printed is the roster for the farms that were read, from the start that was
+  // asked for. So a mistake in the input, or a refusal, never gives part of one.
+  claim never uses Stdout except [io.write_stdout]
+  claim io.write_stdout.calls.size <= 1
+  claim before turns.plan(given) {
+    last read_farms returned listed and given == listed.map(named => named.farm)
+  }
+
+  claim before io.write_stdout(output) {
+    last read_options returned some(asked)
+      and last read_farms returned listed
+      and last turns.plan returned planned
+      and last roster.format(start, names, lengths) returned text
+      and start == asked.start
+      and names == listed
+      and lengths == planned
+      and output == text.bytes
+  }
+
+  // Once the farms have been read, only R4 or R6 can withhold their roster.
+  claim after read_farms(_) returned _ { turns.plan failed _ or io.write_stdout called }
+
+  // It exits with 0 exactly when the whole roster was written, and otherwise reports one failure.
+  claim (result == 0) == io.write_stdout returned _
+  claim never uses Log except [report]
+  claim report.calls.size == if result == 0 { 0 } else { 1 }
+
   options = read_options() else return report(2, `usage: roster [--start "Ddd HH:MM"] [FILE]`)
 
   farms = read_farms(options.file) catch e {
