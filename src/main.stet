@@ -1,4 +1,6 @@
 // roster [--start "Ddd HH:MM"] [FILE]: divides a canal's week among farms. See SPEC.md.
+must only panic explicitly
+
 import io
 import ./farm_list { Fault, NamedFarm }
 import ./roster

@@ -5,6 +5,7 @@ import ./week
 
 pub fn format(start: week.Time, farms: [NamedFarm], turns: [Turn]) -> Text {
   require farms.size == turns.size
+  proved require every turn in turns { 1 <= turn.length <= 10080 }
 
   var output = "farm,start,end,share,turn\n", begin = start
   for at, turn in turns {

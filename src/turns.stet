@@ -38,6 +38,11 @@ pub fn plan(farms: [Farm]) -> List<Turn> {
     every i, farm in farms { result[i].length > farm.fill }
   }
 
+  // Nobody is left with no time, or given more than the week.
+  claim if succeeds {
+    every turn in result { 1 <= turn.length <= 10080 }
+  }
+
   // R5 and R7: each farm gets its own share, with its own credit and debit.
   claim if succeeds {
     every i, farm in farms {
