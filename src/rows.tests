@@ -35,6 +35,10 @@ test "only a leading byte order mark is dropped" {
   expect split("\n\u{feff}a") == ["2:\u{feff}a"]
 }
 
+test "a byte order mark after any amount of padding is kept" {
+  expect split("{" ".repeat(each(1..=600))}\u{feff}a") == ["1:\u{feff}a"]
+}
+
 test "leading zeros are dropped from numbers, and not from names" {
   expect split("007,000.05,000,00100") == ["1:007|0.05|0|100"]
   expect split("a,0 0,0x") == ["1:a|0 0|0x"]
