@@ -28,7 +28,9 @@ pub fn Parser.new() -> Parser { Parser { splitter: Splitter.new() } }
 
 // A fault is kept for `finish`, so that the caller reads on: "cannot read" outranks it.
 pub fn Parser.add(edit self, piece: [u8]) {
-  // Nothing that comes later clears or replaces the first fault.
+  // The first fault is kept, and nothing later in this piece or another clears or replaces it.
+  claim if Parser.add_byte failed _ { @fault is not none }
+  claim before Parser.add_byte(_, _) { Parser.add_byte never failed }
   claim if old @fault is not none { @fault == old @fault }
 
   if @fault is not none { return }
