@@ -64,6 +64,7 @@ pub fn apportion(pool: Int, areas: [Int]) -> List<Int> {
   }
 
   while leftover > 0 {
+    // Each area keeps its place in both lists, which the other invariants index by.
     invariant shares.size == areas.size and owed.size == areas.size
     invariant every i in 0..areas.size { owed[i] == pool * areas[i] - shares[i] * total }
     invariant every i in 0..areas.size { -total < owed[i] < total and shares[i] >= 0 }
