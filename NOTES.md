@@ -5,7 +5,8 @@
   them, so every argument that begins with a dash, other than `--start`, is a `usage` failure.
   A file with such a name is written `./-name`.
 - What if the roster can't be written? The table of failures has no row for it. The tool says
-  `cannot write` and exits 1.
+  `cannot write` and exits 1, for a closed pipe too. If the write fails partway, what was written
+  can't be taken back, so this one failure may not leave standard output empty.
 
 ## Rules that must always hold
 1. Every minute of the week belongs to exactly one farm, whenever the week starts.
@@ -15,11 +16,13 @@
 4. My turn is always longer than the time that it takes to fill my channel.
 5. A roster is refused only when R4 or R6 says so, and never given when they do.
 6. A mistake in the input never gives a roster, or part of one. It gives one line that says where.
+7. Exit code 0 means that the whole roster was written.
+8. Memory doesn't grow with the input, however long the file or any of its lines is.
 
 ## Other rules
 - A space is U+0020 alone. A tab, or a CR that no LF follows, makes its line malformed.
 - Numbers may have any number of leading zeros.
 - Blank lines may come before the header. Input that has nothing else gives `no farms`.
 - `cannot read` outranks the line faults, so the input is read to its end even after a bad line.
-- An empty FILE, or one whose path leads through a plain file, is a `missing file`. A folder is
-  `cannot read`.
+- An empty FILE, or one whose path leads through a plain file, is a `missing file`. A folder, a
+  forbidden file or a loop of links is `cannot read`.

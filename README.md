@@ -29,12 +29,41 @@ Of `plan` in src/turns.stet, for any 1 to 1000 farms within the limits:
 
 Both always finish, and neither overflows or panics.
 
+Of `format` in src/roster.stet, from any start:
+- The roster is the header and then one line for each farm, in order, with its name, times, share
+  and turn. The first turn begins at the start, and each other where the previous ends (R8).
+- Every minute of the week is in exactly one of those turns (P4). Spelling a minute as `Ddd HH:MM`
+  is only tested, though for all 10080 of them.
+
+Of the parser in src/farm_list.stet and src/rows.stet:
+- Once a line after the header has been split into fields, it's malformed exactly when they aren't
+  a name, acres, a fill and a drain in the spec's forms and limits. Otherwise it's a duplicate if
+  its name is taken, or else too many if it's the 1001st, or else the next farm, with the values
+  that its fields spell. Splitting and numbering the lines (R1), and the header, are only tested.
+- A list that's accepted has 1 to 1000 farms, and no two have the same name (R2).
+- Once a fault is found, later input can't clear or replace it, and no list is accepted.
+- However long the input is, the parser keeps at most five fields of the current line and 1000
+  farms, with at most 240 bytes in a field or a name. That nothing else grows is only tested.
+
+Of `main` in src/main.stet:
+- It writes to standard output at most once, after reading and planning have both succeeded, and
+  what it writes is the roster of the farms that it read. If both succeed, it does try to write.
+- It exits with 0 exactly when that write succeeds. Otherwise it reports exactly one failure.
+
+No index, conversion or arithmetic in src/ can panic, except that the counts of bytes and lines
+would overflow after some 2^63 bytes. That doesn't cover the code in Stet's own library.
+
 ## What's only tested
-- The printed turns cover every minute of the week exactly once (P4). That's tried from all 10080
-  starts for one list of farms, and from generated starts for generated lists.
-- Reading the arguments and the input, printing the roster, and the failures' words, order and exit
-  codes. test/model.py compares the built program with a plain model, on valid and damaged input,
-  and test/large.sh runs it on 1000 farms and on 200 MB of padding.
+- Reading the arguments, passing the input to the parser, R1, the header, and the failures' words,
+  order and exit codes. test/model.py compares the built program with a plain model, on valid and
+  damaged input, and test/large.sh runs it on 1000 farms and on 200 MB of padding.
+- The words and exit codes when a stream fails. src/main.tests tries every kind of error on standard
+  input and output, and test/streams.sh tries real ones: a full disk, a closed pipe and a write
+  that stops partway.
+- Reading as a whole takes bounded memory. src/main.tests reads 4 MB each of spaces, zeros, blank
+  lines, commas, one name and repeated lines, from FILE and from standard input, with a 500 KB limit.
+- P4 as it's read back from the printed text. That's tried from all 10080 starts for one list of
+  farms, and from generated starts for generated lists.
 
 ## What's checked at run time
 It can read only what its command line names, and standard input. It can't write a file, use the
