@@ -47,3 +47,8 @@ ln -s loop loop
 run loop >> out
 expect_failure 3 'cannot read'
 test ! -s out
+
+# No file has a name as long as these 86 Gurmukhi letters, which take 258 bytes.
+run "$(printf 'ਖ%.0s' $(seq 86))" > out
+expect_failure 3 'missing file'
+test ! -s out
