@@ -24,5 +24,6 @@
 - Numbers may have any number of leading zeros.
 - Blank lines may come before the header. Input that has nothing else gives `no farms`.
 - `cannot read` outranks the line faults, so the input is read to its end even after a bad line.
-- An empty FILE, or one whose path leads through a plain file, is a `missing file`. A folder, a
-  forbidden file or a loop of links is `cannot read`.
+- A FILE that's the empty string, has a name of over 255 bytes or leads through a plain file is a
+  `missing file`. A folder, a forbidden file, a loop of links or a path of short names that's too
+  long to look up is `cannot read`.

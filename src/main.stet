@@ -2,12 +2,14 @@
 must only panic explicitly
 
 import io
+import system
 import ./farm_list { Fault, NamedFarm }
 import ./roster
 import ./turns
 import ./week
 
 const default_start: week.Time = 6 * 60  // Mon 06:00
+const max_name_bytes = 255               // Of one file or folder in a path.
 
 data Options { start: week.Time, file: Path? }
 
@@ -84,16 +86,22 @@ fn read_options() -> Options? {
 }
 
 fn read_farms(file: Path?) -> List<NamedFarm> {
+  // Opening it would fail as `invalid`, like a loop of links, or beyond a link as `denied`.
+  if file is some(path) and has_impossible_name(path) { fail io.error(path, :missing) }
+
   var parser = farm_list.Parser.new()
   for piece in io.reader_or_stdin(file) { parser.add(piece) }
   parser.finish()
 }
 
-fn is_missing_file(error: io.Error, options: Options) -> Bool {
-  file = options.file else return false
+// No file has an empty name, which makes an invalid Path, or one that's too long for the system.
+fn has_impossible_name(path: Path) -> Bool {
+  not path.is_valid()
+    or system.raw_name_bytes(path.display()).split('/').any(name => name.size > max_name_bytes)
+}
 
-  // An empty argument makes an invalid Path, and no file has that name.
-  error.reason is :missing | :not_folder or not file.is_valid()
+fn is_missing_file(error: io.Error, options: Options) -> Bool {
+  options.file is not none and error.reason is :missing | :not_folder
 }
 
 fn describe(fault: Fault) -> Text {
