@@ -33,6 +33,10 @@ pub fn Parser.add(edit self, piece: [u8]) {
   claim before Parser.add_byte(_, _) { Parser.add_byte never failed }
   claim if old @fault is not none { @fault == old @fault }
 
+  // Short of a fault, every byte is passed on, once and in order.
+  claim if @fault is none { Parser.add_byte.calls.size == piece.size }
+  claim before Parser.add_byte(_, byte) { piece.get(Parser.add_byte.calls.size) == byte }
+
   if @fault is not none { return }
   for byte in piece {
     @add_byte(byte) catch fault {
@@ -45,7 +49,15 @@ pub fn Parser.add(edit self, piece: [u8]) {
 // Returns the farms in watering order, or fails with the first Fault.
 pub fn Parser.finish(take self) -> List<NamedFarm> {
   claim if succeeds { 1 <= result.size <= 1000 and has_unique_names(result) }
-  claim if old @fault is not none { fails }
+  claim if old @fault is some(first) { fails Fault(reported) and reported == first }
+
+  // A last row with no line ending counts like any other, and the list is just what the rows made.
+  claim if succeeds { Splitter.finish returned _ and Parser.add_row never failed }
+  claim after Splitter.finish returned some(row) { Parser.add_row(row: row) called }
+  claim if succeeds and Parser.add_row never called { result == old @farms }
+  claim if succeeds {
+    every Parser.add_row(parser, _) returned _ { result == parser.farms }
+  }
 
   if @fault is some(fault) { fail fault }
   last = @splitter.finish() catch e { fail Fault.malformed(e.line_number) }
@@ -55,6 +67,11 @@ pub fn Parser.finish(take self) -> List<NamedFarm> {
 }
 
 fn Parser.add_byte(edit self, byte: u8) {
+  // No row is passed over, and nor is its fault.
+  claim Splitter.add(byte: byte) called
+  claim after Splitter.add returned some(row) { Parser.add_row(row: row) called }
+  claim fails == (Splitter.add failed _ or Parser.add_row failed _)
+
   ended = @splitter.add(byte) catch e { fail Fault.malformed(e.line_number) }
   if ended is some(row) { @add_row(row) }
 }

@@ -116,3 +116,9 @@ test "the first fault stands, wherever the input is cut" {
   parser.add(input[cut..])
   expect parser.finish() fails Fault.duplicate(4)
 }
+
+test "only blank lines are skipped" {
+  line = each("# a comment", "farm,acres,fill,drain", "\u{1a}", "\t", "\u{a0}")
+  expect parse("{top}A,1,0,0\n{line}{each("", "\nB,1,0,0\n")}") fails Fault.malformed(3)
+  expect parse("{top}#1,1,0,0\nfarm,1,0,0\n").map(named => named.name) == ["#1", "farm"]
+}
