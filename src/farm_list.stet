@@ -77,8 +77,19 @@ fn Parser.add_byte(edit self, byte: u8) {
 }
 
 fn Parser.add_row(edit self, row: Row) {
-  // After the header, each row becomes the next farm, or fails with the first fault that applies.
   spec before = old @farms
+  claim if succeeds { @has_header }
+
+  // The first row is malformed unless it's exactly the header.
+  claim if not old @has_header {
+    if row.fields == ["farm".bytes, "acres".bytes, "fill".bytes, "drain".bytes] {
+      succeeds and @farms == before
+    } else {
+      fails Fault.malformed(line) and line == row.line_number
+    }
+  }
+
+  // After the header, each row becomes the next farm, or fails with the first fault that applies.
   claim if old @has_header {
     match parse_farm(row.fields) {
       none => fails Fault.malformed(line) and line == row.line_number

@@ -23,7 +23,14 @@ test "the input may be cut anywhere" {
 }
 
 test "the header has to be exact" {
-  line = each("A,1,0,0", "Farm,acres,fill,drain", "farm,acres,fill", "farm,acres,drain,fill")
+  line = each(
+    "A,1,0,0",
+    "Farm,acres,fill,drain",
+    "farm,acres,fill",
+    "farm,acres,drain,fill",
+    "farm,Acres,fill,drain",
+    "farm,acres,fill,drain,",
+  )
   expect parse("\n{line}\nA,1,0,0\n") fails Fault.malformed(2)
 }
 
