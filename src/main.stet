@@ -18,6 +18,10 @@ fn main() -> u8 {
   // asked for. So a mistake in the input, or a refusal, never gives part of one.
   claim never uses Stdout except [io.write_stdout]
   claim io.write_stdout.calls.size <= 1
+  claim before read_farms(file) {
+    last read_options returned some(asked) and file == asked.file
+  }
+
   claim before turns.plan(given) {
     last read_farms returned listed and given == listed.map(named => named.farm)
   }
@@ -86,6 +90,17 @@ fn read_options() -> Options? {
 }
 
 fn read_farms(file: Path?) -> List<NamedFarm> {
+  // A list is only given once all of the input has been read and parsed, so a read that fails
+  // partway never gives the week to just the farms before it.
+  claim before io.reader_or_stdin(opened) { opened == file }
+  claim after io.Reader.next returned some(piece) { farm_list.Parser.add(piece: piece) called }
+  claim if succeeds {
+    io.Reader.next never failed
+      and io.Reader.next returned none
+      and last farm_list.Parser.finish returned listed
+      and result == listed
+  }
+
   // Opening it would fail as `invalid`, like a loop of links, or beyond a link as `denied`.
   if file is some(path) and has_impossible_name(path) { fail io.error(path, :missing) }
 
