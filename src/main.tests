@@ -90,6 +90,9 @@ test "a bad command line is reported before a missing file" with scenarios {
   with_tool(() => {
     for arguments in [
       "absent other",
+      "absent ''",
+      "'' absent",
+      "absent --start ''",
       "absent --start",
       "absent --start Mon 06:00",
       "--start absent",

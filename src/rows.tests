@@ -28,6 +28,16 @@ test "only spaces around a field are dropped" {
   expect split("  a  b , c,\td\t") == ["1:a  b|c|\td\t"]
 }
 
+test "no byte but a space, a comma, CR or LF is special, wherever it is" {
+  for number in 0..=255 {
+    byte = u8(number)
+    if byte is ' ' | ',' | '\r' | '\n' { continue }
+    one = [byte].utf8_lossy()
+    input = concat([[byte], "\n", [byte], "a", [byte], "a", [byte], ",", [byte], "\n", [byte]])
+    expect split(input) == ["1:{one}", "2:{one}a{one}a{one}|{one}", "3:{one}"]
+  }
+}
+
 test "only a leading byte order mark is dropped" {
   expect split("\u{feff} a\n\u{feff}b") == ["1:a", "2:\u{feff}b"]
   expect split("\u{feff}\u{feff}a") == ["1:\u{feff}a"]
