@@ -7,6 +7,15 @@
 - What if the roster can't be written? The table of failures has no row for it. The tool says
   `cannot write` and exits 1, for a closed pipe too. If the write fails partway, what was written
   can't be taken back, so this one failure may not leave standard output empty.
+- May Stet's runtime add a line of its own to standard error? It does, before `cannot read`, when no
+  more files can be opened, and when it can't check FILE against `may read args` in package.stet.
+  That happens for a link whose target has a name of over 255 bytes, and for any relative FILE, even
+  a good one, in a working folder whose path is over 4096 bytes. The limit is kept, since it enforces
+  the spec's Reach. The alternative is `may read anything`.
+- Should a bad line be reported at once? `cannot read` outranks the line faults, so the input is read
+  to its end first. At a terminal a mistake shows only after Ctrl-D, and endless input never ends.
+- Should a FILE that grows while it's read be refused? It's read as far as it went when it was
+  opened, so a farm that's added meanwhile is left out. One that shrinks is `cannot read`.
 
 ## Rules that must always hold
 1. Every minute of the week belongs to exactly one farm, whenever the week starts.
@@ -23,7 +32,6 @@
 - A space is U+0020 alone. A tab, or a CR that no LF follows, makes its line malformed.
 - Numbers may have any number of leading zeros.
 - Blank lines may come before the header. Input that has nothing else gives `no farms`.
-- `cannot read` outranks the line faults, so the input is read to its end even after a bad line.
 - A FILE that's the empty string, has a name of over 255 bytes or leads through a plain file is a
   `missing file`. A folder, a forbidden file, a loop of links or a path of short names that's too
   long to look up is `cannot read`.

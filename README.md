@@ -36,16 +36,20 @@ Of `format` in src/roster.stet, from any start:
   is only tested, though for all 10080 of them.
 
 Of the parser in src/farm_list.stet and src/rows.stet:
+- Up to the first fault, each byte goes to the splitter in order, and each row that it gives is
+  judged. The first row is malformed unless it's exactly the header.
 - Once a line after the header has been split into fields, it's malformed exactly when they aren't
   a name, acres, a fill and a drain in the spec's forms and limits. Otherwise it's a duplicate if
   its name is taken, or else too many if it's the 1001st, or else the next farm, with the values
-  that its fields spell. Splitting and numbering the lines (R1), and the header, are only tested.
+  that its fields spell. Splitting and numbering the lines (R1) is only tested.
 - A list that's accepted has 1 to 1000 farms, and no two have the same name (R2).
-- Once a fault is found, later input can't clear or replace it, and no list is accepted.
+- Once a fault is found, it's the one that the parser reports, and no list is accepted.
 - However long the input is, the parser keeps at most five fields of the current line and 1000
   farms, with at most 240 bytes in a field or a name. That nothing else grows is only tested.
 
 Of `main` in src/main.stet:
+- It only gets a list of farms once it has read its input to the end with no failure, and has given
+  every piece to the parser.
 - It writes to standard output at most once, after reading and planning have both succeeded, and
   what it writes is the roster of the farms that it read. If both succeed, it does try to write.
 - It exits with 0 exactly when that write succeeds. Otherwise it reports exactly one failure.
@@ -54,9 +58,11 @@ No index, conversion or arithmetic in src/ can panic, except that the counts of 
 would overflow after some 2^63 bytes. That doesn't cover the code in Stet's own library.
 
 ## What's only tested
-- Reading the arguments, passing the input to the parser, R1, the header, and the failures' words,
+- Reading the arguments, R1, that a valid list is accepted as a whole, and the failures' words,
   order and exit codes. test/model.py compares the built program with a plain model, on valid and
   damaged input, and test/large.sh runs it on 1000 farms and on 200 MB of padding.
+- Telling `missing file` from `cannot read`. test/paths.py tries paths in a real tree of files,
+  folders and links.
 - The words and exit codes when a stream fails. src/main.tests tries every kind of error on standard
   input and output, and test/streams.sh tries real ones: a full disk, a closed pipe and a write
   that stops partway.
