@@ -1,6 +1,6 @@
 // Times of the week, such as "Mon 06:00".
 
-const minutes_per_day = 24 * 60
+pub const minutes_per_day = 24 * 60
 pub const minutes = 7 * minutes_per_day
 
 const day_names: List<Text> = ["Mon", "Tue", "Wed", "Thu", "Fri", "Sat", "Sun"]
@@ -8,16 +8,24 @@ const day_names: List<Text> = ["Mon", "Tue", "Wed", "Thu", "Fri", "Sat", "Sun"]
 // Minutes since Monday 00:00.
 pub type Time = Int where 0 <= it < minutes
 
+// Minutes since midnight.
+pub type TimeOfDay = Int where 0 <= it < minutes_per_day
+
 // Sunday wraps to Monday (R8).
 pub fn later(time: Time, by_minutes: Size) -> Time { (time + by_minutes) % minutes }
 
 pub fn parse(text: Str) -> Time? {
   (day_name, some(clock)) = text.cut(' ') else return none
-  (hours, some(past)) = clock.cut(':') else return none
   day = try day_names.find_where(name => name == day_name)
+  time_of_day = try parse_time_of_day(clock)
+  day * minutes_per_day + time_of_day
+}
+
+pub fn parse_time_of_day(text: Str) -> TimeOfDay? {
+  (hours, some(past)) = text.cut(':') else return none
   hour = try two_digits(hours, below: 24)
   minute = try two_digits(past, below: 60)
-  day * minutes_per_day + hour * 60 + minute
+  hour * 60 + minute
 }
 
 fn two_digits(text: Str, below: Int) -> Int? {
