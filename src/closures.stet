@@ -1,10 +1,12 @@
-// The times when the canal is closed.
+// The times when the canal is closed, and the minutes that are left open (R9 and R10).
 import ./week
 
 // It includes `from` and excludes `to`, and wraps round if `to` is the earlier one.
 pub type Closure =
   | weekly(from: week.Time, to: week.Time)
   | daily(from: week.TimeOfDay, to: week.TimeOfDay)
+
+pub type Refill = Int where 0 <= it <= 10_079  // In minutes.
 
 // Reads "Wed 06:00-Thu 06:00" or "22:00-04:00".
 pub fn parse(text: Str) -> Closure? {
@@ -13,4 +15,32 @@ pub fn parse(text: Str) -> Closure? {
 
   if week.parse(first) is some(from) { return :weekly(from, try week.parse(second)) }
   :daily(try week.parse_time_of_day(first), try week.parse_time_of_day(second))
+}
+
+// Returns the open minutes, going round the week once from the start.
+pub fn open_minutes(start: week.Time, closures: [Closure], refill: Refill) -> List<week.Time> {
+  var open = List<week.Time>()
+  for offset in 0..week.minutes {
+    minute = week.later(start, offset)
+    if not closures.any(closure => closure.includes(minute, refill)) { open.push(minute) }
+  }
+
+  open
+}
+
+// The refill makes the closure that much longer.
+fn Closure.includes(self, minute: week.Time, refill: Refill) -> Bool {
+  (since_closing, since_reopening) = match self {
+    :weekly(from, to) => minutes_since(from, to, minute, period: week.minutes)
+    :daily(from, to) => minutes_since(from, to, minute, period: week.minutes_per_day)
+  }
+
+  since_closing <= since_reopening or since_reopening < refill
+}
+
+// How long before `minute` each of the two times last came round.
+fn minutes_since(from: week.Time, to: week.Time, minute: week.Time, period: Int) -> (Int, Int) {
+  require period > 0
+
+  ((minute - from).floor_mod(period), (minute - to).floor_mod(period))
 }

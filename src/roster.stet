@@ -47,15 +47,10 @@ spec fn lines_before(start: week.Time, farms: [NamedFarm], turns: [Turn], count:
     + "{farms[at].name},{from},{to},{turns[at].share},{turns[at].length}\n".bytes
 }
 
-// Whether a turn that's printed with these times has the minute. Equal times mean the whole week.
-spec fn is_between(minute: Int, from: Int, to: Int) -> Bool {
-  if from < to { from <= minute < to } else { minute >= from or minute < to }
-}
-
 spec fn has_minute(start: week.Time, turns: [Turn], at: Int, minute: week.Time) -> Bool {
   require 0 <= at < turns.size
 
-  is_between(minute, start_of(start, turns, at), start_of(start, turns, at + 1))
+  week.is_between(minute, start_of(start, turns, at), start_of(start, turns, at + 1))
 }
 
 // P4: going by the printed times alone, each minute of the week is in exactly one turn.

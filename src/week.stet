@@ -37,3 +37,9 @@ pub fn format(time: Time) -> Text {
   hour = time % minutes_per_day / 60
   "{day_names[time / minutes_per_day]} {hour.zero_pad(2)}:{(time % 60).zero_pad(2)}"
 }
+
+// Whether a stretch with these times has the minute. Equal times mean that it goes all the way
+// round.
+pub spec fn is_between(minute: Int, from: Int, to: Int) -> Bool {
+  if from < to { from <= minute < to } else { minute >= from or minute < to }
+}
