@@ -22,7 +22,7 @@ fn main() -> u8 {
     last read_options returned some(asked) and file == asked.file
   }
 
-  claim before turns.plan(given) {
+  claim before turns.plan(given, _) {
     last read_farms returned listed and given == listed.map(named => named.farm)
   }
 
@@ -55,7 +55,7 @@ fn main() -> u8 {
     }
   }
 
-  plan = turns.plan(farms.map(named => named.farm)) catch refusal {
+  plan = turns.plan(farms.map(named => named.farm), week.minutes) catch refusal {
     return match refusal {
       :no_water => report(5, "no water")
       :too_short(at) => report(5, "too short: {farms[at].name}")

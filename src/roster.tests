@@ -1,7 +1,7 @@
 import ./turns { Farm, plan }
 
 fn roster_of(start: week.Time, farms: [Farm]) -> Text {
-  format(start, farms.map(farm => NamedFarm { name: "F", farm }), plan(farms))
+  format(start, farms.map(farm => NamedFarm { name: "F", farm }), plan(farms, 10080))
 }
 
 // Reads a printed time without the code that wrote it.

@@ -16,31 +16,31 @@ pub type Refusal =
   | no_water
   | too_short(Int)  // The place of the first farm whose share doesn't exceed its drain.
 
-// Returns each farm's turn, or fails with a Refusal.
-pub fn plan(farms: [Farm]) -> List<Turn> {
-  require 1 <= farms.size <= max_farms
+// Returns each farm's turn in a week with that many open minutes, or fails with a Refusal.
+pub fn plan(farms: [Farm], open: Int) -> List<Turn> {
+  require 1 <= farms.size <= max_farms, 0 <= open <= week.minutes
   claim never panics
   claim terminates
 
   spec all_fills = farms.sum(farm => farm.fill)
   spec due =
-    apportion(10080 - all_fills + farms.sum(farm => farm.drain), farms.map(farm => farm.area))
+    apportion(open - all_fills + farms.sum(farm => farm.drain), farms.map(farm => farm.area))
 
   // P3: it gives turns exactly when neither R4 nor R6 refuses.
-  claim succeeds == (all_fills < 10080 and every i, farm in farms { due[i] > farm.drain })
+  claim succeeds == (all_fills < open and every i, farm in farms { due[i] > farm.drain })
 
-  // P3: they total a week, and each exceeds its fill.
+  // P3: they total the open minutes, and each exceeds its fill.
   claim if succeeds {
-    result.size == farms.size and result.sum(turn => turn.length) == 10080
+    result.size == farms.size and result.sum(turn => turn.length) == open
   }
 
   claim if succeeds {
     every i, farm in farms { result[i].length > farm.fill }
   }
 
-  // Nobody is left with no time, or given more than the week.
+  // Nobody is left with no time, or given more than is open.
   claim if succeeds {
-    every turn in result { 1 <= turn.length <= 10080 }
+    every turn in result { 1 <= turn.length <= open }
   }
 
   // R5 and R7: each farm gets its own share, with its own credit and debit.
@@ -51,7 +51,7 @@ pub fn plan(farms: [Farm]) -> List<Turn> {
   }
 
   // A refusal gives the right reason, and names the first farm that's short.
-  claim (fails Refusal.no_water) == (all_fills >= 10080)
+  claim (fails Refusal.no_water) == (all_fills >= open)
   claim if fails Refusal.too_short(at) {
     0 <= at < farms.size
       and due[at] <= farms[at].drain
@@ -59,8 +59,8 @@ pub fn plan(farms: [Farm]) -> List<Turn> {
   }
 
   fills = farms.sum(farm => farm.fill)
-  if fills >= week.minutes { fail Refusal.no_water }
-  pool = week.minutes - fills + farms.sum(farm => farm.drain)
+  if fills >= open { fail Refusal.no_water }
+  pool = open - fills + farms.sum(farm => farm.drain)
   shares = apportion(pool, farms.map(farm => farm.area))
 
   var turns = List<Turn>()
