@@ -44,3 +44,18 @@ fn minutes_since(from: week.Time, to: week.Time, minute: week.Time, period: Int)
 
   ((minute - from).floor_mod(period), (minute - to).floor_mod(period))
 }
+
+// R9: whether the closure itself includes the minute, which may be in the week before.
+spec fn is_closed(minute: Int, closure: Closure) -> Bool {
+  match closure {
+    :weekly(from, to) => week.is_between(minute.floor_mod(10080), from, to)
+    :daily(from, to) => week.is_between(minute.floor_mod(1440), from, to)
+  }
+}
+
+// R10: the canal isn't closed in this minute, and wasn't in any of the `refill` minutes before it.
+pub spec fn is_open(minute: Int, closures: [Closure], refill: Int) -> Bool {
+  every closure in closures {
+    every earlier in minute - refill..=minute { not is_closed(earlier, closure) }
+  }
+}

@@ -3,6 +3,7 @@ must only panic explicitly
 
 import io
 import system
+import ./closures
 import ./farm_list { Fault, NamedFarm }
 import ./roster
 import ./turns
@@ -22,16 +23,23 @@ fn main() -> u8 {
     last read_options returned some(asked) and file == asked.file
   }
 
-  claim before turns.plan(given, _) {
-    last read_farms returned listed and given == listed.map(named => named.farm)
+  claim before closures.open_minutes(start, _, _) {
+    last read_options returned some(asked) and start == asked.start
+  }
+
+  claim before turns.plan(given, open_count) {
+    last read_farms returned listed
+      and last closures.open_minutes returned minutes
+      and given == listed.map(named => named.farm)
+      and open_count == minutes.size
   }
 
   claim before io.write_stdout(output) {
-    last read_options returned some(asked)
-      and last read_farms returned listed
+    last read_farms returned listed
+      and last closures.open_minutes returned minutes
       and last turns.plan returned planned
-      and last roster.format(start, names, lengths) returned text
-      and start == asked.start
+      and last roster.format(taken, names, lengths) returned text
+      and taken == minutes
       and names == listed
       and lengths == planned
       and output == text.bytes
@@ -55,14 +63,15 @@ fn main() -> u8 {
     }
   }
 
-  plan = turns.plan(farms.map(named => named.farm), week.minutes) catch refusal {
+  open = closures.open_minutes(options.start, [], 0)
+  plan = turns.plan(farms.map(named => named.farm), open.size) catch refusal {
     return match refusal {
       :no_water => report(5, "no water")
       :too_short(at) => report(5, "too short: {farms[at].name}")
     }
   }
 
-  io.write_stdout(roster.format(options.start, farms, plan)) catch e {
+  io.write_stdout(roster.format(open, farms, plan)) catch e {
     return report(1, "cannot write: {e}")
   }
 

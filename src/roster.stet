@@ -1,77 +1,89 @@
-// Lays the turns out over the week, as the tool prints them (R8).
+// Writes the turns out over the week's open minutes, as the tool prints them.
+import ./closures { Closure, Refill, is_open, open_minutes }
 import ./farm_list { NamedFarm }
+import ./stretches { Stretch, end_of, holders, lay_out }
 import ./turns { Turn }
 import ./week
 
-pub fn format(start: week.Time, farms: [NamedFarm], turns: [Turn]) -> Text {
+// `open` has the open minutes, in order from the start.
+pub fn format(open: [week.Time], farms: [NamedFarm], turns: [Turn]) -> Text {
   require farms.size == turns.size
-  proved require every turn in turns { 1 <= turn.length <= 10080 }
-  proved require turns.sum(turn => turn.length) == 10080
+  proved require open.size <= 10080 and every turn in turns { turn.length >= 1 }
+  proved require turns.sum(turn => turn.length) == open.size
 
-  // R8: after the header, there's one line for each farm, in order, with the times of its turn.
+  // After the header come each farm's lines, in order, with one for each stretch of its turn.
   claim result.bytes
-    == "farm,start,end,share,turn\n".bytes + lines_before(start, farms, turns, turns.size)
+    == "farm,start,end,share,turn\n".bytes
+      + lines_before(farms, turns, lay_out(open, turns), turns.size)
 
-  var output = "farm,start,end,share,turn\n", begin = start
-  for at, turn in turns {
-    invariant begin == start_of(start, turns, at)
+  layout = lay_out(open, turns)
+  var output = "farm,start,end,share,turn\n"
+  for at, stretches in layout {
     invariant output.bytes
-      == "farm,start,end,share,turn\n".bytes + lines_before(start, farms, turns, at)
+      == "farm,start,end,share,turn\n".bytes + lines_before(farms, turns, layout, at)
 
-    end = week.later(begin, turn.length)
-    output.add(
-      "{farms[at].name},{week.format(begin)},{week.format(end)},{turn.share},{turn.length}\n"
-    )
-    begin = end
+    output.add(format_turn(farms[at].name, turns[at].share, stretches))
   }
 
   output
 }
 
-// A turn starts when those before it are over. It ends when the next one would start.
-spec fn start_of(start: week.Time, turns: [Turn], at: Int) -> Int {
-  require 0 <= at <= turns.size
+fn format_turn(name: Str, share: Int, stretches: [Stretch]) -> Text {
+  claim result.bytes == lines_of(name, share, stretches, stretches.size)
 
-  (start + turns[..at].sum(turn => turn.length)).floor_mod(10080)
+  var lines = ""
+  for at, stretch in stretches {
+    invariant lines.bytes == lines_of(name, share, stretches, at)
+
+    from = week.format(stretch.start)
+    to = week.format(stretch.end())
+    shown_share = if at == 0 { "{share}" } else { "" }
+    lines.add("{name},{from},{to},{shown_share},{stretch.length}\n")
+  }
+
+  lines
 }
 
-spec fn lines_before(start: week.Time, farms: [NamedFarm], turns: [Turn], count: Int) -> [u8] {
-  require 0 <= count <= turns.size, farms.size == turns.size
+// The lines of the first `count` farms.
+spec fn lines_before(
+  farms: [NamedFarm],
+  turns: [Turn],
+  layout: [List<Stretch>],
+  count: Int,
+) -> [u8] {
+  require 0 <= count <= turns.size, farms.size == turns.size, layout.size == turns.size
   decreases count
 
   if count == 0 { return [] }
   at = count - 1
-  from = week.format(start_of(start, turns, at))
-  to = week.format(start_of(start, turns, at + 1))
-  lines_before(start, farms, turns, at)
-    + "{farms[at].name},{from},{to},{turns[at].share},{turns[at].length}\n".bytes
+  lines_before(farms, turns, layout, at)
+    + lines_of(farms[at].name, turns[at].share, layout[at], layout[at].size)
 }
 
-spec fn has_minute(start: week.Time, turns: [Turn], at: Int, minute: week.Time) -> Bool {
-  require 0 <= at < turns.size
+// One farm's first `count` lines. Only the first has its share.
+spec fn lines_of(name: Str, share: Int, stretches: [Stretch], count: Int) -> [u8] {
+  require 0 <= count <= stretches.size
+  decreases count
 
-  week.is_between(minute, start_of(start, turns, at), start_of(start, turns, at + 1))
+  if count == 0 { return [] }
+  stretch = stretches[count - 1]
+  from = week.format(stretch.start)
+  to = week.format(end_of(stretch))
+  if count == 1 { return "{name},{from},{to},{share},{stretch.length}\n".bytes }
+  lines_of(name, share, stretches, count - 1) + "{name},{from},{to},,{stretch.length}\n".bytes
 }
 
-// P4: going by the printed times alone, each minute of the week is in exactly one turn.
-pub proof fn each_minute_has_one_turn(start: week.Time, turns: [Turn], minute: week.Time) {
-  require every turn in turns { 1 <= turn.length <= 10080 }
-  require turns.sum(turn => turn.length) == 10080
-  claim range_list(0, turns.size).count(at => has_minute(start, turns, at, minute)) == 1
-
-  held_once_reached(start, turns, minute, turns.size)
-}
-
-// Of the first turns, none has the minute until they reach it, and after that just one does.
-proof fn held_once_reached(start: week.Time, turns: [Turn], minute: week.Time, count: Int) {
-  require every turn in turns { 1 <= turn.length <= 10080 }
-  require turns.sum(turn => turn.length) == 10080, 0 <= count <= turns.size
-  claim range_list(0, count).count(at => has_minute(start, turns, at, minute))
-    == if (minute - start).floor_mod(10080) < turns[..count].sum(turn => turn.length) {
-      1
-    } else {
-      0
-    }
-
-  if count > 0 { held_once_reached(start, turns, minute, count - 1) }
+// P4: going by the printed times alone, an open minute is in exactly one line, and any other
+// minute is in none.
+pub proof fn each_open_minute_has_one_line(
+  start: week.Time,
+  closures: [Closure],
+  refill: Refill,
+  turns: [Turn],
+  minute: week.Time,
+) {
+  require every turn in turns { turn.length >= 1 }
+  require turns.sum(turn => turn.length) == open_minutes(start, closures, refill).size
+  claim lay_out(open_minutes(start, closures, refill), turns).sum(own => holders(own, minute))
+    == if is_open(minute, closures, refill) { 1 } else { 0 }
 }

@@ -33,3 +33,10 @@ fn join_up(minutes: [week.Time]) -> List<Stretch> {
 
   stretches
 }
+
+pub spec fn end_of(stretch: Stretch) -> Int { (stretch.start + stretch.length).floor_mod(10080) }
+
+// How many of the stretches have the minute, going by their start and end alone.
+pub spec fn holders(stretches: [Stretch], minute: Int) -> Int {
+  stretches.count(stretch => week.is_between(minute, stretch.start, end_of(stretch)))
+}
