@@ -1,30 +1,37 @@
-// roster [--start "Ddd HH:MM"] [FILE]: divides a canal's week among farms. See SPEC.md.
+// roster: divides a canal's week among farms. See SPEC.md.
 must only panic explicitly
 
 import io
 import system
-import ./closures
+import ./closures { Closure, Refill }
 import ./farm_list { Fault, NamedFarm }
 import ./roster
 import ./turns
 import ./week
 
+const usage_line = `usage: roster [--start "Ddd HH:MM"] [--closed FROM-TO]... [--refill N] [FILE]`
 const default_start: week.Time = 6 * 60  // Mon 06:00
 const max_name_bytes = 255               // Of one file or folder in a path.
 
-data Options { start: week.Time, file: Path? }
+data Options { start: week.Time, closed: List<Closure>, refill: Refill, file: Path? }
+
+// What the next argument has to be, after an option.
+type AwaitedValue = start | closure | refill
 
 fn main() -> u8 {
-  // All that's ever printed is the roster for the farms that were read, from the start that was
-  // asked for. So a mistake in the input, or a refusal, never gives part of one.
+  // All that's ever printed is the roster for the farms that were read, with the start and the
+  // closures that were asked for. So a mistake in the input, or a refusal, never gives part of one.
   claim never uses Stdout except [io.write_stdout]
   claim io.write_stdout.calls.size <= 1
   claim before read_farms(file) {
     last read_options returned some(asked) and file == asked.file
   }
 
-  claim before closures.open_minutes(start, _, _) {
-    last read_options returned some(asked) and start == asked.start
+  claim before closures.open_minutes(start, closed, refill) {
+    last read_options returned some(asked)
+      and start == asked.start
+      and closed == asked.closed
+      and refill == asked.refill
   }
 
   claim before turns.plan(given, open_count) {
@@ -53,7 +60,7 @@ fn main() -> u8 {
   claim never uses Log except [report]
   claim report.calls.size == if result == 0 { 0 } else { 1 }
 
-  options = read_options() else return report(2, `usage: roster [--start "Ddd HH:MM"] [FILE]`)
+  options = read_options() else return report(2, usage_line)
 
   farms = read_farms(options.file) catch e {
     return match e {
@@ -63,7 +70,7 @@ fn main() -> u8 {
     }
   }
 
-  open = closures.open_minutes(options.start, [], 0)
+  open = closures.open_minutes(options.start, options.closed, options.refill)
   plan = turns.plan(farms.map(named => named.farm), open.size) catch refusal {
     return match refusal {
       :no_water => report(5, "no water")
@@ -80,13 +87,21 @@ fn main() -> u8 {
 
 // std/cli would accept more than the spec does, such as --help, -- and --start=….
 fn read_options() -> Options? {
-  var start: week.Time? = none, file: Path? = none, is_after_start = false
+  var start: week.Time? = none, refill: Refill? = none, file: Path? = none
+  var closed = List<Closure>(), awaited: AwaitedValue? = none
   for arg in Env.args() {
-    if is_after_start {
-      start = try week.parse(arg)
-      is_after_start = false
+    if awaited.take() is some(value) {
+      match value {
+        :start => start = try week.parse(arg)
+        :closure => closed.push(try closures.parse(arg))
+        :refill => refill = try Refill.of(try arg.parse_digits(10))
+      }
     } else if arg == "--start" and start is none {
-      is_after_start = true
+      awaited = :start
+    } else if arg == "--closed" {
+      awaited = :closure
+    } else if arg == "--refill" and refill is none {
+      awaited = :refill
     } else if not arg.starts_with("-") and file is none {
       file = "{arg}"
     } else {
@@ -94,8 +109,8 @@ fn read_options() -> Options? {
     }
   }
 
-  if is_after_start { return none }
-  Options { start: start else default_start, file }
+  if awaited is not none { return none }
+  Options { start: start else default_start, closed, refill: refill else 0, file }
 }
 
 fn read_farms(file: Path?) -> List<NamedFarm> {

@@ -6,7 +6,7 @@ import unix { FakeStderr }
 import server/scenarios { CommandResult, run_command, write_file }
 
 const top = "farm,acres,fill,drain\n"
-const usage = `usage: roster [--start "Ddd HH:MM"] [FILE]`
+const usage = `usage: roster [--start "Ddd HH:MM"] [--closed FROM-TO]... [--refill N] [FILE]`
 
 fn with_tool(scene: fn()) { scenarios.run(main, autostart: false, scene) }
 
@@ -68,6 +68,81 @@ test "the owner's examples of failures" with scenarios {
   })
 }
 
+const three_farms = "{top}Ali,10,30,0\nBano,20,20,0\nChand,30,10,40\n"
+
+test "the owner's examples of rosters with closures" with scenarios {
+  with_tool(() => {
+    expect run_command("--closed 'Wed 06:00-Thu 06:00'", input: three_farms) == printed([
+      "Ali,Mon 06:00,Tue 06:27,1437,1467",
+      "Bano,Tue 06:27,Wed 06:00,2873,1413",
+      "Bano,Thu 06:00,Fri 06:40,,1480",
+      "Chand,Fri 06:40,Mon 06:00,4310,4280",
+    ])
+
+    expect run_command("--refill 0150 --closed 'Sun 20:00-Mon 05:30'", input: three_farms)
+      == printed([
+        "Ali,Mon 08:00,Tue 10:27,1557,1587",
+        "Bano,Tue 10:27,Thu 14:40,3113,3133",
+        "Chand,Thu 14:40,Sun 20:00,4670,4640",
+      ])
+
+    expect run_command(
+      "--closed 'Thu 18:00-Fri 00:00' --start 'Mon 00:00' --closed 'Thu 00:00-Thu 12:00' --closed 'Thu 06:00-Thu 18:00'",
+      input: "{top}A,1,0,0\nB,1,0,0\n",
+    ) == printed(["A,Mon 00:00,Thu 00:00,4320,4320", "B,Fri 00:00,Mon 00:00,4320,4320"])
+
+    expect run_command("--closed 22:00-04:00 --refill 30", input: "{top}A,1,20,0\nB,2,10,10\n")
+      == printed([
+        "A,Mon 06:00,Mon 22:00,2443,960",
+        "A,Tue 04:30,Tue 22:00,,1050",
+        "A,Wed 04:30,Wed 12:03,,453",
+        "B,Wed 12:03,Wed 22:00,4887,597",
+        "B,Thu 04:30,Thu 22:00,,1050",
+        "B,Fri 04:30,Fri 22:00,,1050",
+        "B,Sat 04:30,Sat 22:00,,1050",
+        "B,Sun 04:30,Sun 22:00,,1050",
+        "B,Mon 04:30,Mon 06:00,,90",
+      ])
+
+    expect run_command(
+      "--closed 'Tue 10:00-Tue 11:00' --closed 'Tue 11:30-Tue 13:00' --refill 60",
+      input: "{top}Solo,2.5,45,15\n",
+    ) == printed(["Solo,Mon 06:00,Tue 10:00,9810,1680", "Solo,Tue 14:00,Mon 06:00,,8160"])
+  })
+}
+
+test "the owner's examples of failures with closures" with scenarios {
+  with_tool(() => {
+    expect run_command("--closed 'Mon 07:00-Mon 06:00'", input: three_farms)
+      == refused(5, "no water")
+    expect run_command("--closed 'Tue 06:00-Mon 06:00'", input: "{top}A,99,0,0\nB,1,0,100\n")
+      == refused(5, "too short: B")
+    expect run_command("--closed 'Wed 06:00-Wed 06:00'", input: three_farms) == refused(2, usage)
+  })
+}
+
+test "a refill changes nothing without a closure, and can leave no open minute" with scenarios {
+  with_tool(() => {
+    for refill in ["0", "10079", "{"0".repeat(300)}7"] {
+      expect run_command("--refill {refill}", input: "{top}A,1,0,0\n")
+        == printed(["A,Mon 06:00,Mon 06:00,10080,10080"])
+    }
+
+    expect run_command("--closed 00:00-00:01 --refill 1439", input: "{top}A,1,0,0\n")
+      == refused(5, "no water")
+  })
+}
+
+test "a week with no open minute is reported after the input's faults" with scenarios {
+  with_tool(() => {
+    dry = "--closed 06:00-18:00 --closed 18:00-06:00"
+    expect_failure(run_command("{dry} absent"), 3, "missing file")
+    expect run_command(dry, input: "{top}A") == refused(4, "line 2: malformed")
+    expect run_command(dry, input: top) == refused(4, "no farms")
+    expect run_command(dry, input: "{top}A,1,0,9") == refused(5, "no water")
+  })
+}
+
 test "arguments come in any order, and FILE replaces standard input" with scenarios {
   with_tool(() => {
     write_file("in", "{top}A,1,0,0\n")
@@ -103,6 +178,24 @@ test "a bad command line is reported before a missing file" with scenarios {
       "-",
       "-- absent",
       "'--start=Mon 06:00'",
+      "absent --closed",
+      "absent --closed ''",
+      "absent --closed 22:00 -04:00",
+      "absent --closed '22:00-Tue 04:00'",
+      "absent --closed 22:00-04:00 --closed 04:00-04:00",
+      "absent --closed --refill 5",
+      "absent --closed=22:00-04:00",
+      "absent --refill",
+      "absent --refill ''",
+      "absent --refill 10080",
+      "absent --refill 18446744073709551617",
+      "absent --refill -0",
+      "absent --refill +5",
+      "absent --refill 1.5",
+      "absent --refill ' 5'",
+      "absent --refill ٥",
+      "--refill 0 absent --refill 0",
+      "absent --refill=5",
     ] {
       expect run_command(arguments) == refused(2, usage)
     }
