@@ -17,6 +17,19 @@ test "$(grep -c ',10090,11$' out)" -eq 80
 test "$(grep -c ',10089,10$' out)" -eq 920
 tail -n 1 out | grep -q '1000,Mon 05:50,Mon 06:00,10089,10$'
 
+# The most lines: every other minute is closed, by as many closures as half a megabyte holds.
+"$PROGRAM" most.csv $(awk 'BEGIN {
+  for (i = 0; i < 14400; i++) {
+    hour = int(i % 720 / 30); minute = i % 30 * 2
+    printf "--closed %02d:%02d-%02d:%02d\n", hour, minute, hour, minute + 1
+  }
+}') > out
+test "$(wc -l < out)" -eq 5041
+test "$(grep -c ',10085,1$' out)" -eq 40
+test "$(grep -c ',10084,1$' out)" -eq 960
+test "$(grep -c ',,1$' out)" -eq 4040
+tail -n 1 out | grep -q '1000,Mon 05:59,Mon 06:00,,1$'
+
 # Padding has no limit, within a line or between lines.
 {
   echo farm,acres,fill,drain

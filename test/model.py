@@ -52,12 +52,22 @@ def read_farms(data):
     return farms
 
 
-def roster(data, time):
+def closed_minutes(closures, refill):
+    closed = set()
+    for period, begin, end in closures:
+        length = end - begin if end > begin else end + period - begin
+        for first in range(begin, 10080, period):
+            closed.update(minute % 10080 for minute in range(first, first + length + refill))
+    return closed
+
+
+def roster(data, time, closed):
     farms = read_farms(data)
     _, areas, fills, drains = zip(*farms)
-    if sum(fills) >= 10080:
+    open_count = 10080 - len(closed)
+    if sum(fills) >= open_count:
         raise Failure(5, "no water")
-    pool, total = 10080 - sum(fills) + sum(drains), sum(areas)
+    pool, total = open_count - sum(fills) + sum(drains), sum(areas)
     shares = [pool * area // total for area in areas]
     ranked = sorted(range(len(farms)), key=lambda i: (-(pool * areas[i] % total), i))
     for i in ranked[: pool - sum(shares)]:
@@ -66,9 +76,15 @@ def roster(data, time):
     for (name, _, fill, drain), share in zip(farms, shares):
         if share <= drain:
             raise Failure(5, f"too short: {name}")
-        turn = share + fill - drain
-        output += f"{name},{clock(time)},{clock(time + turn)},{share},{turn}\n"
-        time += turn
+        left, shown_share = share + fill - drain, share
+        while left > 0:
+            while time % 10080 in closed:
+                time += 1
+            begin = time
+            while left > 0 and time % 10080 not in closed:
+                time, left = time + 1, left - 1
+            output += f"{name},{clock(begin)},{clock(time)},{shown_share},{time - begin}\n"
+            shown_share = ""
     return output
 
 
@@ -96,17 +112,48 @@ def generate(rng):
     return bytes(data)
 
 
-rng = random.Random(1)
-exit_codes = set()
-for _ in range(2000):
-    data, start = generate(rng), rng.randrange(10080)
+def generate_closure(rng):
+    """Returns its period, beginning and end. Times on a coarse grid often touch or repeat."""
+    period, step = rng.choice([1440, 10080]), rng.choice([1, 360])
+    begin = rng.randrange(0, period, step)
+    length = rng.choice([step, step, step, rng.randrange(step, period, step)])
+    return period, begin, (begin + length) % period
+
+
+def check(rng, data, start, closures=(), refill=None):
+    """Runs the program with its options in any order, and returns the exit code."""
     try:
-        expected = (0, roster(data, start), "")
+        expected = (0, roster(data, start, closed_minutes(closures, refill or 0)), "")
     except Failure as failure:
         expected = (failure.args[0], "", f"roster: {failure.args[1]}\n")
-    command = [os.environ["PROGRAM"], "--start", clock(start)]
+    options = [("--start", clock(start))]
+    for period, *times in closures:
+        spelled = [clock(time) if period == 10080 else clock(time)[4:] for time in times]
+        options.append(("--closed", "-".join(spelled)))
+    if refill is not None:
+        options.append(("--refill", str(refill)))
+    rng.shuffle(options)
+    command = [os.environ["PROGRAM"]] + [word for option in options for word in option]
     run = subprocess.run(command, input=data, capture_output=True)
     actual = (run.returncode, run.stdout.decode(), run.stderr.decode())
     assert actual == expected, f"{command} on {data!r}\ngave {actual}\nexpected {expected}"
-    exit_codes.add(run.returncode)
+    return run.returncode
+
+
+rng = random.Random(1)
+exit_codes = {check(rng, generate(rng), rng.randrange(10080)) for _ in range(2000)}
 assert exit_codes == {0, 4, 5}, exit_codes
+
+# With closures, the input is valid, and equal farms often end their turns just at a closure.
+outcomes = []
+for _ in range(1000):
+    rows = [
+        f"F{i},{rng.choice([1, 1, 2])},{rng.choice([0, 0, 0, 30])},{rng.choice([0, 0, 0, 200])}\n"
+        for i in range(rng.choice([1, 2, 3, 4, 60]))
+    ]
+    data = "".join(["farm,acres,fill,drain\n"] + rows).encode()
+    start = rng.randrange(0, 10080, rng.choice([1, 360]))
+    closures = [generate_closure(rng) for _ in range(rng.randrange(5))]
+    refill = rng.choice([None, None, 0, 1, 360, rng.randrange(1440), rng.randrange(10080)])
+    outcomes.append(check(rng, data, start, closures, refill))
+assert outcomes.count(0) > 500 and outcomes.count(5) > 50, outcomes
