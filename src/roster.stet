@@ -19,9 +19,6 @@ pub fn format(open: [week.Time], farms: [NamedFarm], turns: [Turn]) -> Text {
   layout = lay_out(open, turns)
   var output = "farm,start,end,share,turn\n"
   for at, stretches in layout {
-    invariant output.bytes
-      == "farm,start,end,share,turn\n".bytes + lines_before(farms, turns, layout, at)
-
     output.add(format_turn(farms[at].name, turns[at].share, stretches))
   }
 

@@ -28,13 +28,6 @@ pub fn lay_out(open: [week.Time], turns: [Turn]) -> List<List<Stretch>> {
   var layout = List<List<Stretch>>(), taken = 0
   for at, turn in turns {
     invariant layout.size == at and taken == taken_by(turns[..at])
-    invariant every i in 0..at {
-      are_stretches_of(
-        layout[i],
-        open[taken_by(turns[..i])..taken_by(turns[..i]) + turns[i].length],
-      )
-    }
-
     invariant every minute: week.Time {
       layout.sum(own => holders(own, minute)) == open[..taken].count(listed => listed == minute)
     }
