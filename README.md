@@ -2,9 +2,10 @@
 
 Divides a canal's weekly rotation (warabandi) among farms by acreage. Each farm is credited for the
 time that it takes to fill its channel, and debited for the water that drains to it afterwards.
-SPEC.md has the formats, the rules and the exit codes.
+When the canal is closed for part of the week, everyone bears the loss by acreage. SPEC.md has the
+formats, the rules and the exit codes.
 
-    roster [--start "Ddd HH:MM"] [FILE]
+    roster [--start "Ddd HH:MM"] [--closed FROM-TO]... [--refill N] [FILE]
 
 `stet build` builds it as tmp/main. Without FILE, it reads standard input:
 
@@ -14,6 +15,17 @@ SPEC.md has the formats, the rules and the exit codes.
     Bano,Tue 10:27,Thu 18:40,3353,3373
     Chand,Thu 18:40,Mon 06:00,5030,5000
 
+`--closed "Wed 06:00-Thu 06:00"` closes the canal once in the week, and `--closed 22:00-04:00` every
+day. Give as many as you need. `--refill 30` makes each last 30 minutes longer, for the channel to
+carry water again. A turn that meets a closure pauses, and gets a line for each stretch:
+
+    $ tmp/main --closed "Wed 06:00-Thu 06:00" farms.csv
+    farm,start,end,share,turn
+    Ali,Mon 06:00,Tue 06:27,1437,1467
+    Bano,Tue 06:27,Wed 06:00,2873,1413
+    Bano,Thu 06:00,Fri 06:40,,1480
+    Chand,Fri 06:40,Mon 06:00,4310,4280
+
 ## What's proved
 Of `apportion` in src/shares.stet, for any positive pool and any nonempty list of positive areas:
 - There's one share for each area, they total the pool, and each is less than a minute from its
@@ -21,19 +33,27 @@ Of `apportion` in src/shares.stet, for any positive pool and any nonempty list o
 - One share is rounded up and another down only if the first has the larger remainder, or an equal
   one and an earlier place. A larger area never gets a smaller share (P2).
 
-Of `plan` in src/turns.stet, for any 1 to 1000 farms within the limits:
-- It gives turns exactly when neither R4 nor R6 refuses. They then total 10080 minutes, and each
+Of `plan` in src/turns.stet, for any 1 to 1000 farms within the limits and 0 to 10080 open minutes:
+- It gives turns exactly when neither R4 nor R6 refuses. They then total the open minutes, and each
   exceeds its fill (P3).
 - Each turn is that farm's share, plus its fill, less its drain.
 - A refusal gives the right reason, and points to the first farm that's short.
 
 Both always finish, and neither overflows or panics.
 
-Of `format` in src/roster.stet, from any start:
-- The roster is the header and then one line for each farm, in order, with its name, times, share
-  and turn. The first turn begins at the start, and each other where the previous ends (R8).
-- Every minute of the week is in exactly one of those turns (P4). Spelling a minute as `Ddd HH:MM`
-  is only tested, though for all 10080 of them.
+Of `open_minutes` in src/closures.stet, for any start, closures and refill:
+- It lists a minute exactly when no closure includes it or any of the refill's minutes before it
+  (R9 and R10). It lists each once, in order from the start.
+- How many there are doesn't depend on the start. That number is all that `plan` is told of the
+  week, so a share can't depend on where the closures fall or when the week starts (P6).
+
+Of `format` in src/roster.stet and `lay_out` in src/stretches.stet:
+- The turns take the open minutes in order (R8). Each is cut into stretches just where its minutes
+  have a break. No stretch is empty, and a farm's stretches add up to its turn (P5).
+- The roster is the header and then one line for each stretch, in order, with its farm's name, its
+  times and its minutes. A farm's share is on its first line alone.
+- Going by those times, every open minute is in exactly one line, and no other minute is in any (P4).
+  Spelling a minute as `Ddd HH:MM` is only tested, though for all 10080 of them.
 
 Of the parser in src/farm_list.stet and src/rows.stet:
 - Up to the first fault, each byte goes to the splitter in order, and each row that it gives is
@@ -51,16 +71,18 @@ Of `main` in src/main.stet:
 - It only gets a list of farms once it has read its input to the end with no failure, and has given
   every piece to the parser.
 - It writes to standard output at most once, after reading and planning have both succeeded, and
-  what it writes is the roster of the farms that it read. If both succeed, it does try to write.
+  what it writes is the roster of the farms that it read, for the start, closures and refill that it
+  read. If both succeed, it does try to write.
 - It exits with 0 exactly when that write succeeds. Otherwise it reports exactly one failure.
 
 No index, conversion or arithmetic in src/ can panic, except that the counts of bytes and lines
 would overflow after some 2^63 bytes. That doesn't cover the code in Stet's own library.
 
 ## What's only tested
-- Reading the arguments, R1, that a valid list is accepted as a whole, and the failures' words,
-  order and exit codes. test/model.py compares the built program with a plain model, on valid and
-  damaged input, and test/large.sh runs it on 1000 farms and on 200 MB of padding.
+- Reading the arguments, including a closure's two forms, R1, that a valid list is accepted as a
+  whole, and the failures' words, order and exit codes. test/model.py compares the built program with
+  a plain model, on valid and damaged input and with generated closures. test/large.sh runs it on
+  1000 farms, on 14,400 closures and on 200 MB of padding.
 - Telling `missing file` from `cannot read`. test/paths.py tries paths in a real tree of files,
   folders and links.
 - The words and exit codes when a stream fails. src/main.tests tries every kind of error on standard
@@ -68,8 +90,8 @@ would overflow after some 2^63 bytes. That doesn't cover the code in Stet's own 
   that stops partway.
 - Reading as a whole takes bounded memory. src/main.tests reads 4 MB each of spaces, zeros, blank
   lines, commas, one name and repeated lines, from FILE and from standard input, with a 500 KB limit.
-- P4 as it's read back from the printed text. That's tried from all 10080 starts for one list of
-  farms, and from generated starts for generated lists.
+- P4, and that a farm's lines add up, as they're read back from the printed text. That's tried from
+  all 10080 starts for one list of farms, and with generated starts, closures and lists.
 
 ## What's checked at run time
 It can read only what its command line names, and standard input. It can't write a file, use the
