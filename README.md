@@ -17,7 +17,8 @@ formats, the rules and the exit codes.
 
 `--closed "Wed 06:00-Thu 06:00"` closes the canal once in the week, and `--closed 22:00-04:00` every
 day. Give as many as you need. `--refill 30` makes each last 30 minutes longer, for the channel to
-carry water again. A turn that meets a closure pauses, and gets a line for each stretch:
+carry water again. A turn that meets a closure pauses, and gets a line for each stretch. With the
+same farms in farms.csv:
 
     $ tmp/main --closed "Wed 06:00-Thu 06:00" farms.csv
     farm,start,end,share,turn
