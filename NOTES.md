@@ -1,7 +1,14 @@
 # Notes
 
 ## Open questions about the spec
-None.
+May a farm lend so much that what's left of its turn doesn't outlast its fill? The ticket on loans
+says that a farm "may lend any part of its turn", and only refuses one that lends all of it. But
+rule 4 below, which the ticket doesn't name, says that a turn is always longer than its fill. Such a
+farm would hold the canal and get no water.
+
+Until the owner decides, rule 4 stands, and that's `too short: NAME`. So Ali, with a turn of 1707
+and a fill of 30, may lend 1676 minutes, but not 1677 to 1706. This last test of R6 only applies
+where the ticket would give a roster, so a farm that has lent its whole turn is named ahead of it.
 
 ## Rules that must always hold
 1. Every open minute belongs to exactly one farm, and nobody is given a minute that isn't open,
@@ -10,18 +17,23 @@ None.
 3. Nobody gets a leftover minute ahead of me without a better right to it, and a smaller farm never
    gets a larger share than mine.
 4. My turn, with all of its lines together, is always longer than the time that it takes to fill
-   my channel.
+   my channel, whatever I lend.
 5. A roster is refused only when R4 or R6 says so, and never given when they do.
 6. A mistake in the input never gives a roster, or part of one. It gives one line that says where.
 7. Exit code 0 means that the whole roster was written.
 8. Memory doesn't grow with the input, however long the file or any of its lines is.
-9. My lines add up to my share plus my fill less my drain.
+9. My lines add up to my share plus my fill less my drain, plus what I borrow, less what I
+   lend.
 10. My share depends on how many minutes are open, never on where the closures fall or when the week
     starts.
+11. A loan changes the length of two turns only, by the same number of minutes, and changes nobody's
+    share.
 
 ## Other rules
 - A space is U+0020 alone. A tab, or a CR that no LF follows, makes its line malformed.
-- Numbers may have any number of leading zeros, and so may the value of `--refill`.
+- Numbers may have any number of leading zeros, and so may `--refill`'s and a loan's minutes.
+- A loan of 0 minutes moves nothing, but its farms still have to be in the list.
+- A name in a loan that isn't UTF-8 is a `usage` failure, since no farm could have it.
 - A closure that ends at midnight ends at `00:00`. `24:00` is a `usage` failure, as it is for the start.
 - A FILE whose name begins with a dash is written `./-name`.
 - Blank lines may come before the header. Input that has nothing else gives `no farms`.
