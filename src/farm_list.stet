@@ -142,7 +142,7 @@ fn parse_farm(fields: [List<u8>]) -> NamedFarm? {
   }
 }
 
-fn parse_name(field: [u8]) -> Str? {
+pub fn parse_name(field: [u8]) -> Str? {
   name = try field.utf8()
   if field.any(byte => byte is 0x00..=0x1f | 0x7f | '"') { return none }
   if 1 <= name.char_count() <= max_name_code_points { name } else { none }
@@ -165,7 +165,7 @@ fn parse_hundredths(digits: [u8]) -> Int? {
   }
 }
 
-fn parse_minutes(field: [u8]) -> Minutes? { Minutes.of(try field.parse_digits(10)) }
+pub fn parse_minutes(field: [u8]) -> Minutes? { Minutes.of(try field.parse_digits(10)) }
 
 // The rest is SPEC.md's wording, for the claims.
 
