@@ -5,22 +5,30 @@ import io
 import system
 import ./closures { Closure, Refill }
 import ./farm_list { Fault, NamedFarm }
+import ./loans { NamedLoan }
 import ./roster
 import ./turns
 import ./week
 
-const usage_line = `usage: roster [--start "Ddd HH:MM"] [--closed FROM-TO]... [--refill N] [FILE]`
+const usage_line = `usage: roster [--start "Ddd HH:MM"] [--closed FROM-TO]... [--refill N] [--lend FARM,FARM,N]... [FILE]`
 const default_start: week.Time = 6 * 60  // Mon 06:00
 const max_name_bytes = 255               // Of one file or folder in a path.
 
-data Options { start: week.Time, closed: List<Closure>, refill: Refill, file: Path? }
+data Options {
+  start: week.Time,
+  closed: List<Closure>,
+  refill: Refill,
+  loans: List<NamedLoan>,
+  file: Path?,
+}
 
 // What the next argument has to be, after an option.
-type AwaitedValue = start | closure | refill
+type AwaitedValue = start | closure | refill | loan
 
 fn main() -> u8 {
-  // All that's ever printed is the roster for the farms that were read, with the start and the
-  // closures that were asked for. So a mistake in the input, or a refusal, never gives part of one.
+  // All that's ever printed is the roster for the farms that were read, with the start, closures
+  // and loans that were asked for. So a mistake in the input, or a refusal, never gives part of
+  // one.
   claim never uses Stdout except [io.write_stdout]
   claim io.write_stdout.calls.size <= 1
   claim before read_farms(file) {
@@ -34,6 +42,13 @@ fn main() -> u8 {
       and refill == asked.refill
   }
 
+  claim before loans.find_farms(given, names) {
+    last read_options returned some(asked)
+      and last read_farms returned listed
+      and given == asked.loans
+      and names == listed
+  }
+
   claim before turns.plan(given, open_count) {
     last read_farms returned listed
       and last closures.open_minutes returned minutes
@@ -41,19 +56,33 @@ fn main() -> u8 {
       and open_count == minutes.size
   }
 
+  claim before loans.apply(counted, given, lengths) {
+    last read_farms returned listed
+      and last loans.find_farms returned found
+      and last turns.plan returned planned
+      and counted == found
+      and given == listed.map(named => named.farm)
+      and lengths == planned
+  }
+
   claim before io.write_stdout(output) {
     last read_farms returned listed
       and last closures.open_minutes returned minutes
-      and last turns.plan returned planned
+      and last loans.apply returned changed
       and last roster.format(taken, names, lengths) returned text
       and taken == minutes
       and names == listed
-      and lengths == planned
+      and lengths == changed
       and output == text.bytes
   }
 
-  // Once the farms have been read, only R4 or R6 can withhold their roster.
-  claim after read_farms(_) returned _ { turns.plan failed _ or io.write_stdout called }
+  // Once the farms have been read, only an unknown farm, R4 or R6 can withhold their roster.
+  claim after read_farms(_) returned _ {
+    loans.find_farms failed _
+      or turns.plan failed _
+      or loans.apply failed _
+      or io.write_stdout called
+  }
 
   // It exits with 0 exactly when the whole roster was written, and otherwise reports one failure.
   claim (result == 0) == io.write_stdout returned _
@@ -70,15 +99,24 @@ fn main() -> u8 {
     }
   }
 
+  agreed = loans.find_farms(options.loans, farms) catch unknown {
+    return report(4, "unknown farm: {unknown.name}")
+  }
+
   open = closures.open_minutes(options.start, options.closed, options.refill)
-  plan = turns.plan(farms.map(named => named.farm), open.size) catch refusal {
+  unnamed = farms.map(named => named.farm)
+  plan = turns.plan(unnamed, open.size) catch refusal {
     return match refusal {
       :no_water => report(5, "no water")
       :too_short(at) => report(5, "too short: {farms[at].name}")
     }
   }
 
-  io.write_stdout(roster.format(open, farms, plan)) catch e {
+  with_loans = loans.apply(agreed, unnamed, plan) catch overlent {
+    return report(5, "too short: {farms[overlent.place].name}")
+  }
+
+  io.write_stdout(roster.format(open, farms, with_loans)) catch e {
     return report(1, "cannot write: {e}")
   }
 
@@ -88,13 +126,14 @@ fn main() -> u8 {
 // std/cli would accept more than the spec does, such as --help, -- and --start=….
 fn read_options() -> Options? {
   var start: week.Time? = none, refill: Refill? = none, file: Path? = none
-  var closed = List<Closure>(), awaited: AwaitedValue? = none
+  var closed = List<Closure>(), lent = List<NamedLoan>(), awaited: AwaitedValue? = none
   for arg in Env.args() {
     if awaited.take() is some(value) {
       match value {
         :start => start = try week.parse(arg)
         :closure => closed.push(try closures.parse(arg))
         :refill => refill = try Refill.of(try arg.parse_digits(10))
+        :loan => lent.push(try loans.parse(arg.exact_bytes()))
       }
     } else if arg == "--start" and start is none {
       awaited = :start
@@ -102,6 +141,8 @@ fn read_options() -> Options? {
       awaited = :closure
     } else if arg == "--refill" and refill is none {
       awaited = :refill
+    } else if arg == "--lend" {
+      awaited = :loan
     } else if not arg.starts_with("-") and file is none {
       file = "{arg}"
     } else {
@@ -110,7 +151,7 @@ fn read_options() -> Options? {
   }
 
   if awaited is not none { return none }
-  Options { start: start else default_start, closed, refill: refill else 0, file }
+  Options { start: start else default_start, closed, refill: refill else 0, loans: lent, file }
 }
 
 fn read_farms(file: Path?) -> List<NamedFarm> {

@@ -6,7 +6,7 @@ import unix { FakeStderr }
 import server/scenarios { CommandResult, run_command, write_file }
 
 const top = "farm,acres,fill,drain\n"
-const usage = `usage: roster [--start "Ddd HH:MM"] [--closed FROM-TO]... [--refill N] [FILE]`
+const usage = `usage: roster [--start "Ddd HH:MM"] [--closed FROM-TO]... [--refill N] [--lend FARM,FARM,N]... [FILE]`
 
 fn with_tool(scene: fn()) { scenarios.run(main, autostart: false, scene) }
 
@@ -143,6 +143,94 @@ test "a week with no open minute is reported after the input's faults" with scen
   })
 }
 
+test "the owner's examples of rosters with loans" with scenarios {
+  with_tool(() => {
+    expect run_command("--lend Ali,Chand,120", input: three_farms) == printed([
+      "Ali,Mon 06:00,Tue 08:27,1677,1587",
+      "Bano,Tue 08:27,Thu 16:40,3353,3373",
+      "Chand,Thu 16:40,Mon 06:00,5030,5120",
+    ])
+
+    expect run_command(
+      "--lend Ali,Bano,2000 --lend Chand,Ali,1000 --lend Chand,Ali,0500 --lend Bano,Chand,0",
+      input: three_farms,
+    )
+      == printed([
+        "Ali,Mon 06:00,Tue 02:07,1677,1207",
+        "Bano,Tue 02:07,Fri 19:40,3353,5373",
+        "Chand,Fri 19:40,Mon 06:00,5030,3500",
+      ])
+
+    expect run_command("--closed 'Wed 06:00-Thu 06:00' --lend Bano,Ali,1500", input: three_farms)
+      == printed([
+        "Ali,Mon 06:00,Wed 06:00,1437,2880",
+        "Ali,Thu 06:00,Thu 07:27,,87",
+        "Bano,Thu 07:27,Fri 06:40,2873,1393",
+        "Chand,Fri 06:40,Mon 06:00,4310,4280",
+      ])
+
+    expect run_command(
+      "--lend 'Gul Khan,Noor-2,5039' --start 'Sun 23:30'",
+      input: "{top}Gul Khan,5,0,0\nNoor-2,5,0,0\n",
+    ) == printed(["Gul Khan,Sun 23:30,Sun 23:31,5040,1", "Noor-2,Sun 23:31,Sun 23:30,5040,10079"])
+  })
+}
+
+test "the owner's examples of failures with loans" with scenarios {
+  with_tool(() => {
+    expect run_command("--lend Chand,Ali,6000 --lend Bano,Ali,3373", input: three_farms)
+      == refused(5, "too short: Bano")
+    expect run_command("--lend A,B,500", input: "{top}A,99,0,0\nB,1,0,200\n")
+      == refused(5, "too short: B")
+    expect run_command(
+      "--lend Ali,bano,10 --lend Dara,Ali,10",
+      input: "{top}Ali,10,6000,0\nBano,20,6000,0\n",
+    ) == refused(4, "unknown farm: bano")
+    expect run_command("--lend Ali,Ali,10", input: three_farms) == refused(2, usage)
+  })
+}
+
+test "a loan can't leave a farm with no more than its fill" with scenarios {
+  with_tool(() => {
+    expect run_command("--lend Ali,Bano,1677", input: three_farms) == refused(5, "too short: Ali")
+    expect run_command("--lend Ali,Bano,1676", input: three_farms) == printed([
+      "Ali,Mon 06:00,Mon 06:31,1677,31",
+      "Bano,Mon 06:31,Thu 18:40,3353,5049",
+      "Chand,Thu 18:40,Mon 06:00,5030,5000",
+    ])
+  })
+}
+
+test "an unknown farm comes after the input's faults, and before any refusal" with scenarios {
+  with_tool(() => {
+    expect_failure(run_command("--lend A,Z,0 absent"), 3, "missing file")
+    expect run_command("--lend A,Z,0", input: "{top}A") == refused(4, "line 2: malformed")
+    expect run_command("--lend A,Z,0", input: top) == refused(4, "no farms")
+    expect run_command("--lend A,Z,0", input: "{top}A,99,0,0\nB,1,0,200")
+      == refused(4, "unknown farm: Z")
+  })
+}
+
+test "a refusal without the loans comes before one that they cause" with scenarios {
+  with_tool(() => {
+    expect run_command("--lend A,B,10079", input: "{top}A,1,5040,0\nB,1,5040,0")
+      == refused(5, "no water")
+    expect run_command("--lend A,B,10079", input: "{top}A,99,0,0\nB,1,0,200")
+      == refused(5, "too short: B")
+  })
+}
+
+test "a loan's names are taken and printed as they are" with scenarios {
+  with_tool(() => {
+    for name in ["--lend", "B \\ \u{85}\u{200f}بانو"] {
+      expect run_command("--lend '{name},A,40'", input: "{top}A,1,0,0\n{name},1,0,0")
+        == printed(["A,Mon 06:00,Thu 18:40,5040,5080", "{name},Thu 18:40,Mon 06:00,5040,5000"])
+      expect run_command("--lend '{name},A,40'", input: "{top}A,1,0,0")
+        == refused(4, "unknown farm: {name}")
+    }
+  })
+}
+
 test "arguments come in any order, and FILE replaces standard input" with scenarios {
   with_tool(() => {
     write_file("in", "{top}A,1,0,0\n")
@@ -196,6 +284,12 @@ test "a bad command line is reported before a missing file" with scenarios {
       "absent --refill ٥",
       "--refill 0 absent --refill 0",
       "absent --refill=5",
+      "absent --lend",
+      "absent --lend ''",
+      "absent --lend A B 5",
+      "absent --lend 'A, B,5'",
+      "absent --lend A,B,5 --lend A,B,10080",
+      "absent --lend=A,B,5",
     ] {
       expect run_command(arguments) == refused(2, usage)
     }
