@@ -30,6 +30,19 @@ test "$(grep -c ',10084,1$' out)" -eq 960
 test "$(grep -c ',,1$' out)" -eq 4040
 tail -n 1 out | grep -q '1000,Mon 05:59,Mon 06:00,,1$'
 
+# As many loans as half a megabyte holds. Each farm passes 10079 minutes to the next, and the
+# last passes on two fewer, so the first is left with 9.
+"$PROGRAM" most.csv $(awk -F, 'NR > 1 { name[NR - 2] = $1 } END {
+  for (i = 0; i < 1000; i++) {
+    printf "--lend %s,%s,%d\n", name[i], name[(i + 1) % 1000], i == 999 ? 10077 : 10079
+  }
+}' most.csv) > out
+test "$(wc -l < out)" -eq 1001
+sed -n 2p out | grep -q '0001,Mon 06:00,Mon 06:09,10090,9$'
+test "$(grep -c ',10090,11$' out)" -eq 79
+test "$(grep -c ',10089,10$' out)" -eq 919
+tail -n 1 out | grep -q '1000,Mon 05:48,Mon 06:00,10089,12$'
+
 # Padding has no limit, within a line or between lines.
 {
   echo farm,acres,fill,drain

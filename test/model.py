@@ -7,6 +7,10 @@ import subprocess
 
 DAYS = "Mon Tue Wed Thu Fri Sat Sun".split()
 BOM = b"\xef\xbb\xbf"
+USAGE = (
+    'usage: roster [--start "Ddd HH:MM"] [--closed FROM-TO]... [--refill N]'
+    " [--lend FARM,FARM,N]... [FILE]"
+)
 
 
 class Failure(Exception):
@@ -61,9 +65,24 @@ def closed_minutes(closures, refill):
     return closed
 
 
-def roster(data, time, closed):
+def read_loan(value):
+    usage = Failure(2, USAGE)
+    name = r'(?! )([^",\x00-\x1f\x7f]{1,60})(?<! )'
+    try:
+        match = re.fullmatch(f"{name},{name},([0-9]+)", value.decode())
+    except UnicodeDecodeError:
+        raise usage
+    if not match or match[1] == match[2] or int(match[3]) > 10079:
+        raise usage
+    return match[1], match[2], int(match[3])
+
+
+def roster(data, time, closed, loans):
     farms = read_farms(data)
-    _, areas, fills, drains = zip(*farms)
+    names, areas, fills, drains = zip(*farms)
+    for name in [name for loan in loans for name in loan[:2]]:
+        if name not in names:
+            raise Failure(4, f"unknown farm: {name}")
     open_count = 10080 - len(closed)
     if sum(fills) >= open_count:
         raise Failure(5, "no water")
@@ -72,11 +91,19 @@ def roster(data, time, closed):
     ranked = sorted(range(len(farms)), key=lambda i: (-(pool * areas[i] % total), i))
     for i in ranked[: pool - sum(shares)]:
         shares[i] += 1
-    output = "farm,start,end,share,turn\n"
+    turns = []
     for (name, _, fill, drain), share in zip(farms, shares):
         if share <= drain:
             raise Failure(5, f"too short: {name}")
-        left, shown_share = share + fill - drain, share
+        borrowed = sum(minutes for _, borrower, minutes in loans if borrower == name)
+        lent = sum(minutes for lender, _, minutes in loans if lender == name)
+        turns.append(share + fill - drain + borrowed - lent)
+    short = [name for name, turn in zip(names, turns) if turn <= 0]
+    short += [name for name, turn, fill in zip(names, turns, fills) if turn <= fill]
+    if short:
+        raise Failure(5, f"too short: {short[0]}")
+    output = "farm,start,end,share,turn\n"
+    for name, left, shown_share in zip(names, turns, shares):
         while left > 0:
             while time % 10080 in closed:
                 time += 1
@@ -120,19 +147,32 @@ def generate_closure(rng):
     return period, begin, (begin + length) % period
 
 
-def check(rng, data, start, closures=(), refill=None):
+def generate_loan(rng, names):
+    """Round numbers often leave a farm with just its fill, or nothing. A few loans are damaged."""
+    minutes = rng.choice([0, 1, 419, 420, 840, 1260, 2100, 2520, rng.randrange(3000), 10079])
+    lender, borrower = rng.sample(names, 2)
+    value = bytearray(f"{lender},{borrower},{rng.choice(['', '00'])}{minutes}".encode())
+    if rng.randrange(10) == 0:
+        at = rng.randrange(len(value) + 1)
+        damage = rng.choice([b""] + [bytes([byte]) for byte in b'\n ,"-9A\xff'])
+        value[at : at + rng.randrange(2)] = damage
+    return bytes(value)
+
+
+def check(rng, data, start, closures=(), refill=None, loans=()):
     """Runs the program with its options in any order, and returns the exit code."""
-    try:
-        expected = (0, roster(data, start, closed_minutes(closures, refill or 0)), "")
-    except Failure as failure:
-        expected = (failure.args[0], "", f"roster: {failure.args[1]}\n")
-    options = [("--start", clock(start))]
+    options = [("--start", clock(start))] + [("--lend", value) for value in loans]
     for period, *times in closures:
         spelled = [clock(time) if period == 10080 else clock(time)[4:] for time in times]
         options.append(("--closed", "-".join(spelled)))
     if refill is not None:
         options.append(("--refill", str(refill)))
     rng.shuffle(options)
+    try:
+        in_order = [read_loan(value) for option, value in options if option == "--lend"]
+        expected = (0, roster(data, start, closed_minutes(closures, refill or 0), in_order), "")
+    except Failure as failure:
+        expected = (failure.args[0], "", f"roster: {failure.args[1]}\n")
     command = [os.environ["PROGRAM"]] + [word for option in options for word in option]
     run = subprocess.run(command, input=data, capture_output=True)
     actual = (run.returncode, run.stdout.decode(), run.stderr.decode())
@@ -157,3 +197,15 @@ for _ in range(1000):
     refill = rng.choice([None, None, 0, 1, 360, rng.randrange(1440), rng.randrange(10080)])
     outcomes.append(check(rng, data, start, closures, refill))
 assert outcomes.count(0) > 500 and outcomes.count(5) > 50, outcomes
+
+# The runtime uses U+10FEFF to stand for the byte FF in an argument, but a name may really have it.
+all_names = ["A", "a", "AA", "Gul Khan", "-1", "\U0010feff", "🌾" * 60]
+outcomes = []
+for _ in range(2000):
+    names = rng.sample(all_names, rng.randrange(2, 7))
+    rows = [f"{name},1,{rng.choice([0, 420, 840])},{rng.choice([0, 420])}\n" for name in names]
+    data = "".join(["farm,acres,fill,drain\n"] + rows).encode()
+    closures = [generate_closure(rng) for _ in range(rng.choice([0, 0, 1]))]
+    loans = [generate_loan(rng, names) for _ in range(rng.randrange(1, 5))]
+    outcomes.append(check(rng, data, rng.randrange(10080), closures, loans=loans))
+assert all(outcomes.count(exit_code) > 50 for exit_code in [0, 2, 4, 5]), outcomes
