@@ -32,6 +32,28 @@ fn parse_party(field: [u8]) -> Str? {
 
 // Finds each loan's farms in the list, or fails with the first name that isn't there.
 pub fn find_farms(loans: [NamedLoan], farms: [NamedFarm]) -> List<Loan> {
+  claim succeeds == every loan in loans { are_both_listed(loan, farms) }
+
+  // Each loan is kept, between the farms that it names and for the minutes that it gives.
+  claim if succeeds {
+    result.size == loans.size and every i, loan in result {
+      loan.lender < farms.size
+        and loan.borrower < farms.size
+        and farms[loan.lender].name == loans[i].lender
+        and farms[loan.borrower].name == loans[i].borrower
+        and loan.minutes == loans[i].minutes
+    }
+  }
+
+  claim if fails UnknownFarm(unknown) {
+    any at, loan in loans {
+      not is_listed(unknown.name, farms)
+        and unknown.name
+          == (if is_listed(loan.lender, farms) { loan.borrower } else { loan.lender })
+        and every i in 0..at { are_both_listed(loans[i], farms) }
+    }
+  }
+
   var found = List<Loan>()
   for loan in loans {
     lender = place_of(loan.lender, farms)
@@ -48,8 +70,50 @@ fn place_of(name: Str, farms: [NamedFarm]) -> Size {
 
 // Returns the turns with all the loans counted, or fails with Overlent (R6).
 pub fn apply(loans: [Loan], farms: [Farm], planned: [Turn]) -> List<Turn> {
+  proved require farms.size == planned.size
+  proved require every turn in planned { 1 <= turn.length <= 10080 }
+  proved require every loan in loans { loan.lender < planned.size and loan.borrower < planned.size }
+
+  // R7 and P7: each turn gains what its farm borrows and loses what it lends, and no share changes.
+  claim if succeeds {
+    result.size == planned.size and every i, turn in result {
+      turn.share == planned[i].share and turn.length == length_after(loans, planned, i)
+    }
+  }
+
+  // No minute is made or lost, and everyone still gets water, whatever they lend.
+  claim if succeeds {
+    result.sum(turn => turn.length) == planned.sum(turn => turn.length)
+  }
+
+  claim if succeeds {
+    every i, turn in result { turn.length > farms[i].fill }
+  }
+
+  // R6: it refuses only to keep that so. It names the first farm that has lent its whole turn, or
+  // if none has, the first whose turn doesn't outlast its fill.
+  claim succeeds == every i, farm in farms { length_after(loans, planned, i) > farm.fill }
+  claim if fails Overlent(short) {
+    0 <= short.place < farms.size
+      and if length_after(loans, planned, short.place) <= 0 {
+        every i in 0..short.place { length_after(loans, planned, i) > 0 }
+      } else {
+        length_after(loans, planned, short.place) <= farms[short.place].fill
+          and (every i in 0..farms.size { length_after(loans, planned, i) > 0 })
+          and every i in 0..short.place { length_after(loans, planned, i) > farms[i].fill }
+      }
+  }
+
   var turns = copy planned
-  for loan in loans {
+  for at, loan in loans {
+    invariant turns.size == planned.size
+    invariant turns.sum(turn => turn.length) == planned.sum(turn => turn.length)
+    invariant every i, turn in turns {
+      turn.share == planned[i].share and turn.length == length_after(loans[..at], planned, i)
+    }
+
+    invariant every turn in turns { -10079 * at <= turn.length <= 10080 + 10079 * at }
+
     turns[loan.lender].length -= loan.minutes
     turns[loan.borrower].length += loan.minutes
   }
@@ -62,4 +126,53 @@ pub fn apply(loans: [Loan], farms: [Farm], planned: [Turn]) -> List<Turn> {
   }
 
   turns
+}
+
+spec fn is_listed(name: Str, farms: [NamedFarm]) -> Bool {
+  any named in farms { named.name == name }
+}
+
+spec fn are_both_listed(loan: NamedLoan, farms: [NamedFarm]) -> Bool {
+  is_listed(loan.lender, farms) and is_listed(loan.borrower, farms)
+}
+
+// R7: the planned turn, plus all that its farm borrows, less all that it lends.
+spec fn length_after(loans: [Loan], planned: [Turn], place: Int) -> Int {
+  require 0 <= place < planned.size
+
+  planned[place].length
+    + loans.sum(loan => if loan.borrower == place { loan.minutes } else { 0 })
+    - loans.sum(loan => if loan.lender == place { loan.minutes } else { 0 })
+}
+
+// P7: whatever the other loans, one more changes just two turns, by its minutes, and no share.
+pub proof fn a_loan_changes_two_turns(
+  others: [Loan],
+  loan: Loan,
+  all: [Loan],
+  farms: [Farm],
+  planned: [Turn],
+) {
+  require all == others + [loan], loan.lender != loan.borrower
+  require farms.size == planned.size, every turn in planned { 1 <= turn.length <= 10080 }
+  require every each in all { each.lender < planned.size and each.borrower < planned.size }
+
+  // Neither is refused, or there would be no turns to compare.
+  require every i, farm in farms {
+    length_after(others, planned, i) > farm.fill and length_after(all, planned, i) > farm.fill
+  }
+
+  spec before = apply(others, farms, planned)
+  spec after = apply(all, farms, planned)
+  claim after[loan.lender].length == before[loan.lender].length - loan.minutes
+  claim after[loan.borrower].length == before[loan.borrower].length + loan.minutes
+  claim every i, turn in after {
+    turn.share == before[i].share and (i == loan.lender or i == loan.borrower or turn == before[i])
+  }
+}
+
+// R11: the order of the loans doesn't matter. `apply` goes by these lengths alone, even to refuse.
+pub proof fn order_is_ignored(loans: [Loan], reordered: [Loan], planned: [Turn], place: Int) {
+  require is_permutation(loans, reordered), 0 <= place < planned.size
+  claim length_after(loans, planned, place) == length_after(reordered, planned, place)
 }
