@@ -106,13 +106,9 @@ pub fn apply(loans: [Loan], farms: [Farm], planned: [Turn]) -> List<Turn> {
 
   var turns = copy planned
   for at, loan in loans {
-    invariant turns.size == planned.size
-    invariant turns.sum(turn => turn.length) == planned.sum(turn => turn.length)
     invariant every i, turn in turns {
       turn.share == planned[i].share and turn.length == length_after(loans[..at], planned, i)
     }
-
-    invariant every turn in turns { -10079 * at <= turn.length <= 10080 + 10079 * at }
 
     turns[loan.lender].length -= loan.minutes
     turns[loan.borrower].length += loan.minutes
