@@ -5,7 +5,7 @@ time that it takes to fill its channel, and debited for the water that drains to
 When the canal is closed for part of the week, everyone bears the loss by acreage. SPEC.md has the
 formats, the rules and the exit codes.
 
-    roster [--start "Ddd HH:MM"] [--closed FROM-TO]... [--refill N] [FILE]
+    roster [--start "Ddd HH:MM"] [--closed FROM-TO]... [--refill N] [--lend FARM,FARM,N]... [FILE]
 
 `stet build` builds it as tmp/main. Without FILE, it reads standard input:
 
@@ -27,6 +27,16 @@ same farms in farms.csv:
     Bano,Thu 06:00,Fri 06:40,,1480
     Chand,Fri 06:40,Mon 06:00,4310,4280
 
+`--lend "Ali,Chand,120"` takes 120 minutes off Ali's turn, and adds them to Chand's. Shares stay as
+they were. Give as many loans as you need, in any order. With all of them counted, each farm has to
+keep more of its turn than its fill takes, or it's `too short` (see the open question in NOTES.md).
+
+    $ tmp/main --lend "Ali,Chand,120" farms.csv
+    farm,start,end,share,turn
+    Ali,Mon 06:00,Tue 08:27,1677,1587
+    Bano,Tue 08:27,Thu 16:40,3353,3373
+    Chand,Thu 16:40,Mon 06:00,5030,5120
+
 ## What's proved
 Of `apportion` in src/shares.stet, for any positive pool and any nonempty list of positive areas:
 - There's one share for each area, they total the pool, and each is less than a minute from its
@@ -35,12 +45,22 @@ Of `apportion` in src/shares.stet, for any positive pool and any nonempty list o
   one and an earlier place. A larger area never gets a smaller share (P2).
 
 Of `plan` in src/turns.stet, for any 1 to 1000 farms within the limits and 0 to 10080 open minutes:
-- It gives turns exactly when neither R4 nor R6 refuses. They then total the open minutes, and each
-  exceeds its fill (P3).
+- It gives the turns before any loan, exactly when neither R4 nor R6 refuses without the loans. They
+  then total the open minutes, and each exceeds its fill (P3).
 - Each turn is that farm's share, plus its fill, less its drain.
 - A refusal gives the right reason, and points to the first farm that's short.
 
 Both always finish, and neither overflows or panics.
+
+Of `find_farms` and `apply` in src/loans.stet, for any number of loans:
+- Each loan is counted, between the farms that it names. If a name isn't in the list, the first such
+  name is reported.
+- Each turn gains what its farm borrows and loses what it lends, in whatever order the loans come
+  (R11). So a loan between two farms changes just their two turns, by the same number of minutes,
+  and nobody's share (P7).
+- The turns still total the open minutes, and each still exceeds its fill.
+- The loans are refused exactly when some turn wouldn't exceed its fill. The refusal points to the
+  first farm that has lent its whole turn or more, or if none has, the first that's left too short.
 
 Of `open_minutes` in src/closures.stet, for any start, closures and refill:
 - It lists a minute exactly when no closure includes it or any of the refill's minutes before it
@@ -72,18 +92,19 @@ Of `main` in src/main.stet:
 - It only gets a list of farms once it has read its input to the end with no failure, and has given
   every piece to the parser.
 - It writes to standard output at most once, after reading and planning have both succeeded, and
-  what it writes is the roster of the farms that it read, for the start, closures and refill that it
-  read. If both succeed, it does try to write.
+  what it writes is the roster of the farms that it read, for the start, closures, refill and loans
+  that it read. If both succeed, it does try to write. Planning includes counting the loans.
 - It exits with 0 exactly when that write succeeds. Otherwise it reports exactly one failure.
 
 No index, conversion or arithmetic in src/ can panic, except that the counts of bytes and lines
 would overflow after some 2^63 bytes. That doesn't cover the code in Stet's own library.
 
 ## What's only tested
-- Reading the arguments, including a closure's two forms, R1, that a valid list is accepted as a
-  whole, and the failures' words, order and exit codes. test/model.py compares the built program with
-  a plain model, on valid and damaged input and with generated closures. test/large.sh runs it on
-  1000 farms, on 14,400 closures and on 200 MB of padding.
+- Reading the arguments, including a closure's two forms and a loan's text, R1, that a valid list is
+  accepted as a whole, and the failures' words, order and exit codes. test/model.py compares the
+  built program with a plain model, on valid and damaged input and with generated closures and
+  loans. test/large.sh runs it on 1000 farms, on 14,400 closures, on 1000 loans and on 200 MB of
+  padding.
 - Telling `missing file` from `cannot read`. test/paths.py tries paths in a real tree of files,
   folders and links.
 - The words and exit codes when a stream fails. src/main.tests tries every kind of error on standard
@@ -92,7 +113,8 @@ would overflow after some 2^63 bytes. That doesn't cover the code in Stet's own 
 - Reading as a whole takes bounded memory. src/main.tests reads 4 MB each of spaces, zeros, blank
   lines, commas, one name and repeated lines, from FILE and from standard input, with a 500 KB limit.
 - P4, and that a farm's lines add up, as they're read back from the printed text. That's tried from
-  all 10080 starts for one list of farms, and with generated starts, closures and lists.
+  all 10080 starts for one list of farms, and with generated starts, closures and lists. With
+  loans, the printed text is compared with the model's.
 
 ## What's checked at run time
 It can read only what its command line names, and standard input. It can't write a file, use the
