@@ -38,80 +38,82 @@ keep more of its turn than its fill takes, or it's `too short` (see the open que
     Chand,Thu 16:40,Mon 06:00,5030,5120
 
 ## What's proved
-Of `apportion` in src/shares.stet, for any positive pool and any nonempty list of positive areas:
-- There's one share for each area, they total the pool, and each is less than a minute from its
-  exact proportion (P1).
-- One share is rounded up and another down only if the first has the larger remainder, or an equal
-  one and an earlier place. A larger area never gets a smaller share (P2).
+P1 to P7 and R1 to R11 are the promises and rules in SPEC.md. Three jobs are only tested: reading the
+arguments, splitting the input into fields, and saying what went wrong. All that follows relies on
+the first two.
 
-Of `plan` in src/turns.stet, for any 1 to 1000 farms within the limits and 0 to 10080 open minutes:
-- It gives the turns before any loan, exactly when neither R4 nor R6 refuses without the loans. They
-  then total the open minutes, and each exceeds its fill (P3).
-- Each turn is that farm's share, plus its fill, less its drain.
-- A refusal gives the right reason, and points to the first farm that's short.
+Shares (src/shares.stet):
+- Each farm gets one share, less than a minute from what its acres entitle it to. The shares total
+  the pool, which is the open minutes less all fills plus all drains (P1).
+- Leftover minutes go to the largest remainders, and in a tie to the earlier farm. A larger farm
+  never gets a smaller share (P2).
+- A share depends on how many minutes are open, never on where the closures fall or when the week
+  starts (P6).
 
-Both always finish, and neither overflows or panics.
+Turns, before any loan (src/turns.stet):
+- A farm's turn is its share, plus its fill, less its drain. The turns total the open minutes, and
+  each is longer than its fill (P3).
+- They're refused exactly when the fills take all the open minutes (R4), or else a share is no more
+  than its farm's drain (R6). The right reason is found, and so is the first farm that's short.
+- Working out the shares and turns always finishes, and never crashes.
 
-Of `find_farms` and `apply` in src/loans.stet, for any number of loans:
-- Each loan is counted, between the farms that it names. If a name isn't in the list, the first such
-  name is reported.
-- Each turn gains what its farm borrows and loses what it lends, in whatever order the loans come
-  (R11). So a loan between two farms changes just their two turns, by the same number of minutes,
-  and nobody's share (P7).
-- The turns still total the open minutes, and each still exceeds its fill.
-- The loans are refused exactly when some turn wouldn't exceed its fill. The refusal points to the
-  first farm that has lent its whole turn or more, or if none has, the first that's left too short.
+Loans (src/loans.stet):
+- Each loan is counted, between the farms that it names. If some names aren't in the list, the
+  first of them is found.
+- A turn gains what its farm borrows and loses what it lends, in whatever order the loans come
+  (R11). So a loan changes just two turns, by the same number of minutes, and nobody's share (P7).
+- The turns still total the open minutes, and each is still longer than its fill.
+- Loans between listed farms are refused exactly when they'd leave a turn no longer than its fill.
+  The farm at fault is the first that has lent its whole turn or more, or if none has, the first
+  that's left too short.
 
-Of `open_minutes` in src/closures.stet, for any start, closures and refill:
-- It lists a minute exactly when no closure includes it or any of the refill's minutes before it
-  (R9 and R10). It lists each once, in order from the start.
-- How many there are doesn't depend on the start. That number is all that `plan` is told of the
-  week, so a share can't depend on where the closures fall or when the week starts (P6).
+Closures and the roster's lines (src/closures.stet, src/stretches.stet and src/roster.stet):
+- A minute is open exactly when it's in no closure, and not in the refill after one (R9 and R10).
+- The turns take the open minutes in order, from the start (R8). Every open minute is in exactly
+  one line, and no other minute is in any (P4).
+- After the header, each unbroken stretch of a turn has one line, in order, with its farm's name,
+  its times and its minutes. A farm's share is on its first line alone.
+- No line has zero minutes, and a farm's lines add up to its turn (P5). It's that total that is
+  longer than the fill. A turn that a closure cuts may have no single line that is.
 
-Of `format` in src/roster.stet and `lay_out` in src/stretches.stet:
-- The turns take the open minutes in order (R8). Each is cut into stretches just where its minutes
-  have a break. No stretch is empty, and a farm's stretches add up to its turn (P5).
-- The roster is the header and then one line for each stretch, in order, with its farm's name, its
-  times and its minutes. A farm's share is on its first line alone.
-- Going by those times, every open minute is in exactly one line, and no other minute is in any (P4).
-  Spelling a minute as `Ddd HH:MM` is only tested, though for all 10080 of them.
+The list of farms (src/farm_list.stet and src/rows.stet):
+- The first line that isn't blank is malformed unless its fields are exactly the header's.
+- A later line is malformed exactly when its fields aren't a name, acres, a fill and a drain in the
+  spec's forms and limits. Otherwise it's a duplicate if its name is taken, or else too many if
+  it's the 1001st farm, or else the next farm, with the values in its fields.
+- Every line is checked, up to the first bad one, and a list with a bad line is never accepted.
+- A list that's accepted has 1 to 1000 farms, and no two have the same name (R2). That it still has
+  every farm that was read is only tested.
+- However long the input is, at most 1000 farms and five fields of the current line are kept, with
+  at most 240 bytes in a name or a field.
 
-Of the parser in src/farm_list.stet and src/rows.stet:
-- Up to the first fault, each byte goes to the splitter in order, and each row that it gives is
-  judged. The first row is malformed unless it's exactly the header.
-- Once a line after the header has been split into fields, it's malformed exactly when they aren't
-  a name, acres, a fill and a drain in the spec's forms and limits. Otherwise it's a duplicate if
-  its name is taken, or else too many if it's the 1001st, or else the next farm, with the values
-  that its fields spell. Splitting and numbering the lines (R1) is only tested.
-- A list that's accepted has 1 to 1000 farms, and no two have the same name (R2).
-- Once a fault is found, it's the one that the parser reports, and no list is accepted.
-- However long the input is, the parser keeps at most five fields of the current line and 1000
-  farms, with at most 240 bytes in a field or a name. That nothing else grows is only tested.
-
-Of `main` in src/main.stet:
-- It only gets a list of farms once it has read its input to the end with no failure, and has given
-  every piece to the parser.
-- It writes to standard output at most once, after reading and planning have both succeeded, and
-  what it writes is the roster of the farms that it read, for the start, closures, refill and loans
-  that it read. If both succeed, it does try to write. Planning includes counting the loans.
-- It exits with 0 exactly when that write succeeds. Otherwise it reports exactly one failure.
-
-No index, conversion or arithmetic in src/ can panic, except that the counts of bytes and lines
-would overflow after some 2^63 bytes. That doesn't cover the code in Stet's own library.
+The whole run (src/main.stet):
+- Nothing goes to standard output unless the input was read to its end, and neither the list, the
+  turns nor the loans were refused.
+- Once all of that has succeeded, it tries once to write the roster for that list, with the start,
+  closures, refill and loans that it read. It writes nothing else there.
+- It exits with 0 exactly when that write succeeds.
+- No index, conversion or arithmetic in src/ can crash it, short of some 2^63 bytes of input. That
+  doesn't cover the code in Stet's own library.
 
 ## What's only tested
-- Reading the arguments, including a closure's two forms and a loan's text, R1, that a valid list is
-  accepted as a whole, and the failures' words, order and exit codes. test/model.py compares the
-  built program with a plain model, on valid and damaged input and with generated closures and
-  loans. test/large.sh runs it on 1000 farms, on 14,400 closures, on 1000 loans and on 200 MB of
-  padding.
+test/model.py compares the built program with a plain model, on valid and damaged input and with
+generated closures and loans. test/large.sh runs it on 1000 farms, on 14,400 closures, on 1000 loans
+and on 200 MB of padding. With the other tests, they check:
+- Reading the arguments, including times, a closure's two forms and a loan's text.
+- Splitting the input into lines and fields (R1), and dropping spaces and leading zeros. Also that
+  a valid list is accepted, with all of its farms.
+- What a failure says: that it prints one line, with the right words, line number or farm's name,
+  that it's the first failure that applies, and its exit code.
+- Spelling a minute as `Ddd HH:MM`, which is tried for all 10080 of them.
 - Telling `missing file` from `cannot read`. test/paths.py tries paths in a real tree of files,
   folders and links.
 - The words and exit codes when a stream fails. src/main.tests tries every kind of error on standard
   input and output, and test/streams.sh tries real ones: a full disk, a closed pipe and a write
   that stops partway.
-- Reading as a whole takes bounded memory. src/main.tests reads 4 MB each of spaces, zeros, blank
-  lines, commas, one name and repeated lines, from FILE and from standard input, with a 500 KB limit.
+- That the whole program's memory doesn't grow with the input. src/main.tests reads 4 MB each of
+  spaces, zeros, blank lines, commas, one name and repeated lines, from FILE and from standard
+  input, with a 500 KB limit.
 - P4, and that a farm's lines add up, as they're read back from the printed text. That's tried from
   all 10080 starts for one list of farms, and with generated starts, closures and lists. With
   loans, the printed text is compared with the model's.
