@@ -201,6 +201,50 @@ test "a loan can't leave a farm with no more than its fill" with scenarios {
   })
 }
 
+test "a farm is too short if none of its lines outlasts its fill" with scenarios {
+  with_tool(() => {
+    expect run_command("--closed 22:00-04:00", input: "{top}A,957,0,0\nB,3,30,0\nC,6690,0,0\n")
+      == refused(5, "too short: B, split by a closure")
+  })
+}
+
+test "a loan can leave a farm with no line that outlasts its fill" with scenarios {
+  with_tool(() => {
+    closed = "--closed 'Mon 06:25-Tue 06:25'"
+    expect run_command("{closed} --lend Ali,Bano,1412", input: three_farms)
+      == refused(5, "too short: Ali, split by a closure")
+    expect run_command("{closed} --lend Ali,Bano,1411", input: three_farms) == printed([
+      "Ali,Mon 06:00,Mon 06:25,1437,25",
+      "Ali,Tue 06:25,Tue 06:56,,31",
+      "Bano,Tue 06:56,Fri 06:40,2873,4304",
+      "Chand,Fri 06:40,Mon 06:00,4310,4280",
+    ])
+  })
+}
+
+test "a loan or another start can give a farm the one line that it needs" with scenarios {
+  with_tool(() => {
+    input = "{top}Gul\u{a0}Khan,957,0,0\nB,3,30,0\nNoor-2,6690,0,0\n"
+    expect run_command("--closed 22:00-04:00 --lend 'Gul\u{a0}Khan,Noor-2,13'", input: input)
+      == printed([
+        "Gul\u{a0}Khan,Mon 06:00,Mon 21:29,942,929",
+        "B,Mon 21:29,Mon 22:00,3,31",
+        "B,Tue 04:00,Tue 04:02,,2",
+        "Noor-2,Tue 04:02,Tue 22:00,6585,1078",
+        "Noor-2,Wed 04:00,Wed 22:00,,1080",
+        "Noor-2,Thu 04:00,Thu 22:00,,1080",
+        "Noor-2,Fri 04:00,Fri 22:00,,1080",
+        "Noor-2,Sat 04:00,Sat 22:00,,1080",
+        "Noor-2,Sun 04:00,Sun 22:00,,1080",
+        "Noor-2,Mon 04:00,Mon 06:00,,120",
+      ])
+
+    later = run_command("--closed 22:00-04:00 --start 'Mon 06:16'", input: input)
+    expect later.exit_code == 0
+    expect later.stdout.lines()[2..4] == ["B,Mon 21:58,Mon 22:00,3,2", "B,Tue 04:00,Tue 04:31,,31"]
+  })
+}
+
 test "an unknown farm comes after the input's faults, and before any refusal" with scenarios {
   with_tool(() => {
     expect_failure(run_command("--lend A,Z,0 absent"), 3, "missing file")
