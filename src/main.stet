@@ -7,6 +7,7 @@ import ./closures { Closure, Refill }
 import ./farm_list { Fault, NamedFarm }
 import ./loans { NamedLoan }
 import ./roster
+import ./stretches
 import ./turns
 import ./week
 
@@ -65,15 +66,29 @@ fn main() -> u8 {
       and lengths == planned
   }
 
+  claim before stretches.lay_out(taken, lengths) {
+    last closures.open_minutes returned minutes
+      and last loans.apply returned changed
+      and taken == minutes
+      and lengths == changed
+  }
+
   claim before io.write_stdout(output) {
     last read_farms returned listed
-      and last closures.open_minutes returned minutes
       and last loans.apply returned changed
-      and last roster.format(taken, names, lengths) returned text
-      and taken == minutes
+      and last stretches.lay_out returned laid_out
+      and last roster.format(names, lengths, lines) returned text
       and names == listed
       and lengths == changed
+      and lines == laid_out
       and output == text.bytes
+  }
+
+  // Water reaches every farm on a roster: one of its lines is longer than its fill.
+  claim before roster.format(listed, _, lines) {
+    lines.size == listed.size and every at, named in listed {
+      any line in lines[at] { line.length > named.farm.fill }
+    }
   }
 
   // Once the farms have been read, only an unknown farm, R4 or R6 can withhold their roster.
@@ -116,7 +131,8 @@ fn main() -> u8 {
     return report(5, "too short: {farms[overlent.place].name}")
   }
 
-  io.write_stdout(roster.format(open, farms, with_loans)) catch e {
+  layout = stretches.lay_out(open, with_loans)
+  io.write_stdout(roster.format(farms, with_loans, layout)) catch e {
     return report(1, "cannot write: {e}")
   }
 

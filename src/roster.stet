@@ -5,18 +5,14 @@ import ./stretches { Stretch, end_of, holders, lay_out }
 import ./turns { Turn }
 import ./week
 
-// `open` has the open minutes, in order from the start.
-pub fn format(open: [week.Time], farms: [NamedFarm], turns: [Turn]) -> Text {
-  require farms.size == turns.size
-  proved require open.size <= 10080 and every turn in turns { turn.length >= 1 }
-  proved require turns.sum(turn => turn.length) == open.size
+// `layout` has each turn's stretches.
+pub fn format(farms: [NamedFarm], turns: [Turn], layout: [List<Stretch>]) -> Text {
+  require farms.size == turns.size, layout.size == turns.size
 
   // After the header come each farm's lines, in order, with one for each stretch of its turn.
   claim result.bytes
-    == "farm,start,end,share,turn\n".bytes
-      + lines_before(farms, turns, lay_out(open, turns), turns.size)
+    == "farm,start,end,share,turn\n".bytes + lines_before(farms, turns, layout, turns.size)
 
-  layout = lay_out(open, turns)
   var output = "farm,start,end,share,turn\n"
   for at, stretches in layout {
     output.add(format_turn(farms[at].name, turns[at].share, stretches))

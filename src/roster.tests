@@ -2,7 +2,8 @@ import ./turns { Farm, plan }
 
 fn roster_of(open: [week.Time], farms: [Farm]) -> Text {
   names = List.filled_by(farms.size, at => NamedFarm { name: "F{at}", farm: farms[at] })
-  format(open, names, plan(farms, open.size))
+  planned = plan(farms, open.size)
+  format(names, planned, lay_out(open, planned))
 }
 
 // Reads a printed time without the code that wrote it.
