@@ -16,8 +16,8 @@ where the ticket would give a roster, so a farm that has lent its whole turn is 
 2. My share is less than a minute from what my acres entitle me to, and no minute of the pool is lost.
 3. Nobody gets a leftover minute ahead of me without a better right to it, and a smaller farm never
    gets a larger share than mine.
-4. My turn, with all of its lines together, is always longer than the time that it takes to fill
-   my channel, whatever I lend.
+4. At least one of my lines is longer than the time that it takes to fill my channel, whatever the
+   start, closures and loans.
 5. A roster is refused only when R4 or R6 says so, and never given when they do.
 6. A mistake in the input never gives a roster, or part of one. It gives one line that says where.
 7. Exit code 0 means that the whole roster was written.

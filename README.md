@@ -37,8 +37,14 @@ keep more of its turn than its fill takes, or it's `too short` (see the open que
     Bano,Tue 08:27,Thu 16:40,3353,3373
     Chand,Thu 16:40,Mon 06:00,5030,5120
 
+Water only reaches a farm if one of its lines is longer than its fill. If closures cut a turn so that
+none is, there's no roster, and it says `too short: NAME, split by a closure`. That goes by the lines
+as they'd be printed, with all loans counted, so a loan or another `--start` can cause this refusal
+or cure it. Even a loan between two other farms can, since it moves the turns between them. A fill
+still counts only once in a turn, however many lines that has.
+
 ## What's proved
-P1 to P7 and R1 to R11 are the promises and rules in SPEC.md. Three jobs are only tested: reading the
+P1 to P8 and R1 to R11 are the promises and rules in SPEC.md. Three jobs are only tested: reading the
 arguments, splitting the input into fields, and saying what went wrong. All that follows relies on
 the first two.
 
@@ -73,8 +79,9 @@ Closures and the roster's lines (src/closures.stet, src/stretches.stet and src/r
   one line, and no other minute is in any (P4).
 - After the header, each unbroken stretch of a turn has one line, in order, with its farm's name,
   its times and its minutes. A farm's share is on its first line alone.
-- No line has zero minutes, and a farm's lines add up to its turn (P5). It's that total that is
-  longer than the fill. A turn that a closure cuts may have no single line that is.
+- No line has zero minutes, and a farm's lines add up to its turn (P5).
+- Every farm on a roster has a line that's longer than its fill, whatever the start, closures and
+  loans (P8). The lines are refused exactly when some farm has none, and the first such farm is found.
 
 The list of farms (src/farm_list.stet and src/rows.stet):
 - The first line that isn't blank is malformed unless its fields are exactly the header's.
@@ -89,7 +96,7 @@ The list of farms (src/farm_list.stet and src/rows.stet):
 
 The whole run (src/main.stet):
 - Nothing goes to standard output unless the input was read to its end, and neither the list, the
-  turns nor the loans were refused.
+  turns, the loans nor the lines were refused.
 - Once all of that has succeeded, it tries once to write the roster for that list, with the start,
   closures, refill and loans that it read. It writes nothing else there.
 - It exits with 0 exactly when that write succeeds.

@@ -73,6 +73,13 @@ fn main() -> u8 {
       and lengths == changed
   }
 
+  claim before stretches.check_fills(lines, given) {
+    last read_farms returned listed
+      and last stretches.lay_out returned laid_out
+      and lines == laid_out
+      and given == listed.map(named => named.farm)
+  }
+
   claim before io.write_stdout(output) {
     last read_farms returned listed
       and last loans.apply returned changed
@@ -96,6 +103,7 @@ fn main() -> u8 {
     loans.find_farms failed _
       or turns.plan failed _
       or loans.apply failed _
+      or stretches.check_fills failed _
       or io.write_stdout called
   }
 
@@ -132,6 +140,10 @@ fn main() -> u8 {
   }
 
   layout = stretches.lay_out(open, with_loans)
+  stretches.check_fills(layout, unnamed) catch dry {
+    return report(5, "too short: {farms[dry.place].name}, split by a closure")
+  }
+
   io.write_stdout(roster.format(farms, with_loans, layout)) catch e {
     return report(1, "cannot write: {e}")
   }

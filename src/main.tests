@@ -245,6 +245,16 @@ test "a loan or another start can give a farm the one line that it needs" with s
   })
 }
 
+test "the week's last line and its first don't count as one" with scenarios {
+  with_tool(() => {
+    closed = "--closed 'Mon 06:20-Mon 05:40'"
+    expect run_command(closed, input: "{top}A,1,30,0")
+      == refused(5, "too short: A, split by a closure")
+    expect run_command("{closed} --start 'Mon 05:40'", input: "{top}A,1,30,0")
+      == printed(["A,Mon 05:40,Mon 06:20,10,40"])
+  })
+}
+
 test "an unknown farm comes after the input's faults, and before any refusal" with scenarios {
   with_tool(() => {
     expect_failure(run_command("--lend A,Z,0 absent"), 3, "missing file")

@@ -103,7 +103,8 @@ def roster(data, time, closed, loans):
     if short:
         raise Failure(5, f"too short: {short[0]}")
     output = "farm,start,end,share,turn\n"
-    for name, left, shown_share in zip(names, turns, shares):
+    for name, left, shown_share, fill in zip(names, turns, shares, fills):
+        longest = 0
         while left > 0:
             while time % 10080 in closed:
                 time += 1
@@ -111,7 +112,9 @@ def roster(data, time, closed, loans):
             while left > 0 and time % 10080 not in closed:
                 time, left = time + 1, left - 1
             output += f"{name},{clock(begin)},{clock(time)},{shown_share},{time - begin}\n"
-            shown_share = ""
+            shown_share, longest = "", max(longest, time - begin)
+        if longest <= fill:
+            raise Failure(5, f"too short: {name}, split by a closure")
     return output
 
 
@@ -209,3 +212,13 @@ for _ in range(2000):
     loans = [generate_loan(rng, names) for _ in range(rng.randrange(1, 5))]
     outcomes.append(check(rng, data, rng.randrange(10080), closures, loans=loans))
 assert all(outcomes.count(exit_code) > 50 for exit_code in [0, 2, 4, 5]), outcomes
+
+# These lists always have water enough, but a night often cuts a turn before its long fill ends.
+outcomes = []
+for _ in range(300):
+    rows = [f"F{i},{rng.choice([1, 30])},{rng.choice([360, 719, 720])},0\n" for i in range(3)]
+    data = "".join(["farm,acres,fill,drain\n"] + rows).encode()
+    loans = [f"F0,F2,{rng.randrange(60)}".encode()] * rng.randrange(2)
+    start = rng.randrange(0, 10080, rng.choice([1, 120]))
+    outcomes.append(check(rng, data, start, [(1440, 22 * 60, 4 * 60)], loans=loans))
+assert outcomes.count(0) > 50 and outcomes.count(5) > 50, outcomes
