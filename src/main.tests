@@ -1,5 +1,6 @@
 // These tests run the real main on a simulated machine.
 import io
+import sim
 import system { FakeDisk, FakeEnv, FakeStdin, FakeStdout, FsError }
 import tasks
 import unix { FakeStderr }
@@ -383,6 +384,35 @@ test "a file that's there but forbidden can't be read" with scenarios {
     scenarios.main_host().edit_disk(disk => { disk.denied = ["in"] })
     expect_failure(run_command("in"), 3, "cannot read")
   })
+}
+
+// Runs the tool on a FILE that has `first`, and saves `second` over it just before each of the
+// tool's file operations in turn. An early save gives the second list's answer, and a late one the
+// first's. Every save in between has to be refused.
+fn expect_save_is_noticed(first: Str, second: Str) {
+  var outcomes = List<CommandResult>()
+  loop {
+    write_file("in", first)
+    (outcome, saved) = sim.pause_at_file_operation(
+      outcomes.size + 1,
+      1m,
+      () => run_command("in"),
+      _ => write_file("in", second),
+    )
+
+    outcomes.push(outcome)
+    if saved is none { break }
+  }
+
+  outcomes.dedup()
+  expect outcomes.first() == run_command("", input: second)
+  expect outcomes.last() == run_command("", input: first)
+  expect outcomes.size > 2
+  for outcome in outcomes[1..outcomes.size - 1] { expect_failure(outcome, 3, "cannot read") }
+}
+
+test "a FILE that's saved again while it's read can't be read" with scenarios {
+  with_tool(() => expect_save_is_noticed(three_farms, three_farms.replace("Ali,10", "Ali,10.5")))
 }
 
 // Gives a malformed line, and then fails.
