@@ -415,6 +415,16 @@ test "a FILE that's saved again while it's read can't be read" with scenarios {
   with_tool(() => expect_save_is_noticed(three_farms, three_farms.replace("Ali,10", "Ali,10.5")))
 }
 
+test "any save while FILE is read is noticed, ahead of what's wrong with either list"
+    with scenarios {
+  // The padding makes a list take more than one read.
+  padded = "{top}A,1,0,0\n{" ".repeat(5000)}B,1,0,0\n"
+  lists: List<Text> = ["", top, "{top}A\n", three_farms, padded, padded.replace("1,0,0", "2,9,0")]
+  first = each(0..lists.size)
+  second = (first + each(1..lists.size)) % lists.size
+  with_tool(() => expect_save_is_noticed(lists[first], lists[second]))
+}
+
 // Gives a malformed line, and then fails.
 shared type BreakingStdin { has_given_line: Bool = false }
 
