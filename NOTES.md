@@ -28,6 +28,7 @@ where the ticket would give a roster, so a farm that has lent its whole turn is 
     starts.
 11. A loan changes the length of two turns only, by the same number of minutes, and changes nobody's
     share.
+12. A FILE that's seen to change while it's read never gives a roster.
 
 ## Other rules
 - A space is U+0020 alone. A tab, or a CR that no LF follows, makes its line malformed.
@@ -39,5 +40,9 @@ where the ticket would give a roster, so a farm that has lent its whole turn is 
 - Blank lines may come before the header. Input that has nothing else gives `no farms`.
 - A FILE that's the empty string, has a name of over 255 bytes or leads through a plain file is a
   `missing file`. A folder, a forbidden file, a loop of links or a path of short names that's too
-  long to look up is `cannot read`. So is a FILE that shrinks while it's read.
+  long to look up is `cannot read`.
+- It's the file that was opened that mustn't change. If FILE is removed meanwhile, or another file is
+  renamed over it, the roster is for the whole list that was opened.
+- Standard input that's a file is read as far as it went at the start if it grows, and is
+  `cannot read` if it shrinks.
 - A closed pipe on standard output is `cannot write`.

@@ -43,6 +43,11 @@ as they'd be printed, with all loans counted, so a loan or another `--start` can
 or cure it. Even a loan between two other farms can, since it moves the turns between them. A fill
 still counts only once in a turn, however many lines that has.
 
+If FILE's size or modification time changes while it's read, as when someone saves it, that's
+`cannot read`. Run it again once the save is done. Standard input, pipes and devices aren't checked
+in this way. And a list that arrives already cut short may pass for a whole one: without its last
+digit, `Chand,30,10,40` is still a farm.
+
 ## What's proved
 P1 to P8 and R1 to R11 are the promises and rules in SPEC.md. Three jobs are only tested: reading the
 arguments, splitting the input into fields, and saying what went wrong. All that follows relies on
@@ -95,8 +100,8 @@ The list of farms (src/farm_list.stet and src/rows.stet):
   at most 240 bytes in a name or a field.
 
 The whole run (src/main.stet):
-- Nothing goes to standard output unless the input was read to its end, and neither the list, the
-  turns, the loans nor the lines were refused.
+- Nothing goes to standard output unless the input was read to its end, FILE wasn't seen to change,
+  and neither the list, the turns, the loans nor the lines were refused.
 - Once all of that has succeeded, it tries once to write the roster for that list, with the start,
   closures, refill and loans that it read. It writes nothing else there.
 - It exits with 0 exactly when that write succeeds.
@@ -115,6 +120,8 @@ and on 200 MB of padding. With the other tests, they check:
 - Spelling a minute as `Ddd HH:MM`, which is tried for all 10080 of them.
 - Telling `missing file` from `cannot read`. test/paths.py tries paths in a real tree of files,
   folders and links.
+- Noticing that FILE has changed. src/main.tests saves another list over it before each of the
+  program's file operations in turn. test/streams.sh reads a real pipe and a device as FILE.
 - The words and exit codes when a stream fails. src/main.tests tries every kind of error on standard
   input and output, and test/streams.sh tries real ones: a full disk, a closed pipe and a write
   that stops partway.

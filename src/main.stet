@@ -185,7 +185,8 @@ fn read_options() -> Options? {
 fn read_farms(file: Path?) -> List<NamedFarm> {
   // A list is only given once all of the input has been read and parsed, so a read that fails
   // partway never gives the week to just the farms before it.
-  claim before io.reader_or_stdin(opened) { opened == file }
+  claim before io.stdin { file is none }
+  claim before io.open(path) { file == path }
   claim after io.Reader.next returned some(piece) { farm_list.Parser.add(piece: piece) called }
   claim if succeeds {
     io.Reader.next never failed
@@ -194,12 +195,29 @@ fn read_farms(file: Path?) -> List<NamedFarm> {
       and result == listed
   }
 
-  // Opening it would fail as `invalid`, like a loop of links, or beyond a link as `denied`.
-  if file is some(path) and has_impossible_name(path) { fail io.error(path, :missing) }
+  // Nor does a FILE that's seen to change give a list.
+  claim if succeeds { io.File.fail_if_changed never failed }
 
   var parser = farm_list.Parser.new()
-  for piece in io.reader_or_stdin(file) { parser.add(piece) }
+  if file is some(path) { feed_file(edit parser, path) } else { feed(edit parser, io.stdin()) }
   parser.finish()
+}
+
+// Fails if it's an ordinary file and changes meanwhile, since what was read may be neither list.
+fn feed_file(edit parser: farm_list.Parser, path: Path) {
+  // Opening it would fail as `invalid`, like a loop of links, or beyond a link as `denied`.
+  if has_impossible_name(path) { fail io.error(path, :missing) }
+
+  file = io.open(path)
+  if file.stat().kind is :file {
+    file.fail_if_changed(() => feed(edit parser, file.reader()))
+  } else {
+    feed(edit parser, file.reader())
+  }
+}
+
+fn feed(edit parser: farm_list.Parser, take input: io.Reader) {
+  for piece in take input { parser.add(piece) }
 }
 
 // No file has an empty name, which makes an invalid Path, or one that's too long for the system.

@@ -1,5 +1,5 @@
 #!/bin/sh
-# Runs the built program, $PROGRAM, on real streams that fail. It starts in an empty folder.
+# Runs the built program, $PROGRAM, on real streams, most of which fail. It starts in an empty folder.
 set -eu
 
 # Runs the program, and leaves its exit code and its standard error in files.
@@ -52,3 +52,13 @@ test ! -s out
 run "$(printf 'ਖ%.0s' $(seq 86))" > out
 expect_failure 3 'missing file'
 test ! -s out
+
+# A FILE that's a pipe is read to its end, though each write changes its modification time.
+{ head -n 1 one.csv; sleep 1; tail -n 1 one.csv; } > input &
+"$PROGRAM" input > out
+wait
+printf 'farm,start,end,share,turn\nA,Mon 06:00,Mon 06:00,10080,10080\n' | diff - out
+
+# A FILE that's a device is read too.
+run /dev/null
+test "$(cat code) $(cat err)" = '4 roster: no farms'
