@@ -351,6 +351,13 @@ test "a bad command line is reported before a missing file" with scenarios {
   })
 }
 
+test "a row that's pasted in again with a no-break space is a duplicate" with scenarios {
+  with_tool(() => {
+    expect run_command("", input: three_farms.replace("Bano", "Ali\u{a0},10,30,0\nBano"))
+      == refused(4, "line 3: duplicate")
+  })
+}
+
 test "a bad line is reported before a refusal" with scenarios {
   with_tool(() => {
     dry = top + List.filled_by(1000, i => "F{i},1,11,0\n").join("")
