@@ -93,7 +93,7 @@ fn Parser.add_row(edit self, row: Row) {
   claim if old @has_header {
     match parse_farm(row.fields) {
       none => fails Fault.malformed(line) and line == row.line_number
-      some(next) if any other in before { other.name == next.name } =>
+      some(next) if any other in before { as_compared(other.name) == as_compared(next.name) } =>
         fails Fault.duplicate(line) and line == row.line_number
       some(_) if before.size == 1000 => fails Fault.too_many_farms(line) and line == row.line_number
       some(next) => succeeds and @farms == before + [next]
@@ -172,9 +172,12 @@ pub fn parse_minutes(field: [u8]) -> Minutes? { Minutes.of(try field.parse_digit
 // R2.
 spec fn has_unique_names(farms: [NamedFarm]) -> Bool {
   every i in 0..farms.size {
-    every j in 0..i { farms[i].name != farms[j].name }
+    every j in 0..i { as_compared(farms[i].name) != as_compared(farms[j].name) }
   }
 }
+
+// R2: every no-break space is read as a space, and spaces at either end are dropped.
+spec fn as_compared(name: Str) -> [u8] { name.bytes.replace([0xc2, 0xa0], [' ']).trim_chars(" ") }
 
 spec fn is_name(field: [u8]) -> Bool {
   field.utf8() is not none

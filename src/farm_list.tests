@@ -96,9 +96,34 @@ test "minutes are 0 to 10079" {
   expect parse_one(each("A,1,{bad},0", "A,1,0,{bad}")) fails Fault.malformed(2)
 }
 
-test "names are compared byte for byte, without their spaces" {
+test "apart from their spaces, names are compared byte for byte" {
   expect parse("{top}é,1,0,0\nÉ,1,0,0\ne\u{301},1,0,0\n1,1,0,0\n01,1,0,0").size == 5
   expect parse("{top}A,1,0,0\nB,1,0,0\n A ,2,0,0") fails Fault.duplicate(4)
+}
+
+test "a name is a duplicate with either kind of space in it or around it" {
+  spaces: List<Text> = ["", "\u{a0}", "\u{a0} \u{a0} "]
+  ahead = spaces[each(0..spaces.size)]
+  behind = spaces[each(0..spaces.size)]
+  pasted = "{ahead}à{each(" ", "\u{a0}")}B{each(" ", "\u{a0}")}à{behind}"
+  expect parse("{top}à B à,1,0,0\nZ,1,0,0\n{pasted},2,0,0") fails Fault.duplicate(4)
+  expect parse("{top}{pasted},1,0,0\nZ,1,0,0\nà\u{a0}B à,2,0,0") fails Fault.duplicate(4)
+}
+
+expect parse("{top}\u{a0},1,0,0\n\u{a0} \u{a0},1,0,0") fails Fault.duplicate(3)
+
+test "other names that look alike are different farms, and each is kept as it was given" {
+  names: List<Text> = [
+    "\u{a0}A\u{a0}B\u{a0}",
+    "AB",
+    "A \u{a0}B",
+    "A\u{202f}B",
+    "A\u{2007}B",
+    "A B\u{200b}",
+    "A B\u{3000}",
+    "\u{391} B",
+  ]
+  expect parse(top + names.map(name => "{name},1,0,0\n").join("")).map(named => named.name) == names
 }
 
 test "the first bad line is the one reported" {

@@ -21,6 +21,10 @@ def clock(minute):
     return f"{DAYS[minute // 1440 % 7]} {minute // 60 % 24:02}:{minute % 60:02}"
 
 
+def as_compared(name):
+    return re.split("[ \xa0]", name.strip(" \xa0"))
+
+
 def read_farms(data):
     farms, has_header = [], False
     for number, line in enumerate(re.split(rb"\r?\n", data.removeprefix(BOM)), 1):
@@ -46,7 +50,7 @@ def read_farms(data):
         area, fill, drain = int(acres + decimals.ljust(2, "0")), int(fill), int(drain)
         if not 1 <= area <= 9999999 or max(fill, drain) > 10079:
             raise malformed
-        if any(farm[0] == name for farm in farms):
+        if any(as_compared(farm[0]) == as_compared(name) for farm in farms):
             raise Failure(4, f"line {number}: duplicate")
         if len(farms) == 1000:
             raise Failure(4, f"line {number}: too many farms")
@@ -222,3 +226,12 @@ for _ in range(300):
     start = rng.randrange(0, 10080, rng.choice([1, 120]))
     outcomes.append(check(rng, data, start, [(1440, 22 * 60, 4 * 60)], loans=loans))
 assert outcomes.count(0) > 50 and outcomes.count(5) > 50, outcomes
+
+# These names often differ only in their spaces. A loan still has to spell them as the list does.
+outcomes = []
+for _ in range(500):
+    names = ["".join(rng.choices("AA \xa0\xa0", k=rng.randrange(1, 5))) for _ in range(3)]
+    data = f"farm,acres,fill,drain\n{names[0]},1,0,0\n{names[1]},1,0,0\n".encode()
+    loans = [generate_loan(rng, names) for _ in range(rng.randrange(2))]
+    outcomes.append(check(rng, data, 0, loans=loans))
+assert all(outcomes.count(exit_code) > 50 for exit_code in [0, 2, 4]), outcomes
