@@ -43,6 +43,11 @@ as they'd be printed, with all loans counted, so a loan or another `--start` can
 or cure it. Even a loan between two other farms can, since it moves the turns between them. A fill
 still counts only once in a turn, however many lines that has.
 
+Two names are a `duplicate` if they're equal once every no-break space is read as a space, and spaces
+at either end are dropped. Other names that look alike are different farms, such as `Ali` with a
+Latin A and with a Greek one. Names are printed as given, and a loan has to spell them byte for byte
+as the list does, no-break spaces included.
+
 If FILE's size or modification time changes while it's read, as when someone saves it, that's
 `cannot read`. Run it again once the save is done. Standard input, pipes and devices aren't checked
 in this way. And a list that arrives already cut short may pass for a whole one: without its last
@@ -94,8 +99,9 @@ The list of farms (src/farm_list.stet and src/rows.stet):
   spec's forms and limits. Otherwise it's a duplicate if its name is taken, or else too many if
   it's the 1001st farm, or else the next farm, with the values in its fields.
 - Every line is checked, up to the first bad one, and a list with a bad line is never accepted.
-- A list that's accepted has 1 to 1000 farms, and no two have the same name (R2). That it still has
-  every farm that was read is only tested.
+- A list that's accepted has 1 to 1000 farms, and no two have the same name, even with no-break
+  spaces read as spaces and those at the ends dropped (R2). That it still has every farm that was
+  read is only tested.
 - However long the input is, at most 1000 farms and five fields of the current line are kept, with
   at most 240 bytes in a name or a field.
 

@@ -18,11 +18,14 @@ pub type Parser {
   splitter: Splitter,
   has_header: Bool = false,
   farms: List<NamedFarm> = [],
+  keys: List<Text> = [],  // Each farm's `name_key`, so that it's only worked out once.
   fault: Fault? = none,
 }
   // However many lines there are, at most 1000 farms are held, each with a short name.
   claim @farms.size <= 1000 and every named in @farms { named.name.size <= 240 }
   claim has_unique_names(@farms)
+  claim @keys.size == @farms.size
+    and every i, key in @keys { key.bytes == as_compared(@farms[i].name) }
 
 pub fn Parser.new() -> Parser { Parser { splitter: Splitter.new() } }
 
@@ -107,10 +110,15 @@ fn Parser.add_row(edit self, row: Row) {
   }
 
   named = parse_farm(row.fields) else fail Fault.malformed(row.line_number)
-  if @farms.any(earlier => earlier.name == named.name) { fail Fault.duplicate(row.line_number) }
+  key = name_key(named.name)
+  if @keys.has(key) { fail Fault.duplicate(row.line_number) }
   if @farms.size == max_farms { fail Fault.too_many_farms(row.line_number) }
   @farms.push(named)
+  @keys.push(key)
 }
+
+// Two names are duplicates if they have the same key (R2).
+fn name_key(name: Str) -> Text { name.replace("\u{a0}", " ").trim_chars(" ") }
 
 fn is_header(fields: [List<u8>]) -> Bool { fields == header.map(word => copy word.bytes) }
 
