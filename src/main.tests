@@ -358,6 +358,15 @@ test "a row that's pasted in again with a no-break space is a duplicate" with sc
   })
 }
 
+test "a name that could pass for a formula is refused" with scenarios {
+  with_tool(() => {
+    expect run_command("", input: "{top}A=B+C@D,10,30,0\n =1+1,20,20,0\n")
+      == refused(4, "line 3: malformed")
+    expect run_command("", input: "{top}@SUM(A1),1,0,0\n") == refused(4, "line 2: malformed")
+    expect run_command("--lend Ali,=1+1,5", input: three_farms) == refused(2, usage)
+  })
+}
+
 test "a bad line is reported before a refusal" with scenarios {
   with_tool(() => {
     dry = top + List.filled_by(1000, i => "F{i},1,11,0\n").join("")
