@@ -23,7 +23,7 @@ pub type Parser {
 }
   // However many lines there are, at most 1000 farms are held, each with a short name.
   claim @farms.size <= 1000 and every named in @farms { named.name.size <= 240 }
-  claim has_unique_names(@farms)
+  claim has_unique_names(@farms) and every named in @farms { is_name(named.name.bytes) }
   claim @keys.size == @farms.size
     and every i, key in @keys { key.bytes == as_compared(@farms[i].name) }
 
@@ -52,6 +52,10 @@ pub fn Parser.add(edit self, piece: [u8]) {
 // Returns the farms in watering order, or fails with the first Fault.
 pub fn Parser.finish(take self) -> List<NamedFarm> {
   claim if succeeds { 1 <= result.size <= 1000 and has_unique_names(result) }
+  claim if succeeds {
+    every named in result { is_name(named.name.bytes) }
+  }
+
   claim if old @fault is some(first) { fails Fault(reported) and reported == first }
 
   // A last row with no line ending counts like any other, and the list is just what the rows made.
@@ -190,6 +194,7 @@ spec fn as_compared(name: Str) -> [u8] { name.bytes.replace([0xc2, 0xa0], [' '])
 spec fn is_name(field: [u8]) -> Bool {
   field.utf8() is not none
     and 1 <= field.char_count() <= 60
+    and field[0] is not '=' | '+' | '-' | '@'
     and every byte in field { byte >= 32 and byte != 127 and byte != '"' }
 }
 

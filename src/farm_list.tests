@@ -54,6 +54,14 @@ test "a name has no double quotes or ASCII control characters" {
   expect parse_one("'\u{85}\u{a0},1,0,0").name == "'\u{85}\u{a0}"
 }
 
+test "a name may have a formula's sign anywhere but at its start" {
+  sign = each("=", "+", "-", "@")
+  expect parse_one("{each("", "  ")}{sign}{each("", "1")},1,0,0") fails Fault.malformed(2)
+  for name in ["A{sign}", "A {sign}1", "\u{a0}{sign}1"] {
+    expect parse_one("{name},1,0,0").name == name
+  }
+}
+
 test "a name is UTF-8" {
   // A stray byte, a cut character, an overlong one, a surrogate and one above U+10FFFF.
   names: List<List<u8>> = [

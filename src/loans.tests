@@ -31,6 +31,12 @@ test "both names are ones that a farm could have" {
     and parse(concat(["A,B", [0xff], ",5"])) is none
 }
 
+test "neither name may begin with a formula's sign" {
+  sign = each("=", "+", "-", "@")
+  expect parse("{sign}A,B,5") is none and parse("A,{sign},5") is none
+  expect parse("A{sign},B{sign}2,5") == named("A{sign}", "B{sign}2", 5)
+}
+
 test "a farm can't lend to itself, going by the bytes of its name" {
   expect parse(each("Ali,Ali,10", "Ali,Ali,0")) is none
   expect parse(each("Ali,ali,10", "é,e\u{301},10", "1,01,10")) is not none

@@ -98,6 +98,11 @@ fn main() -> u8 {
     }
   }
 
+  // No name on a roster begins as a spreadsheet's formula does.
+  claim before roster.format(listed, _, _) {
+    every named in listed { named.name.get(0) is not some('=' | '+' | '-' | '@') }
+  }
+
   // Once the farms have been read, only an unknown farm, R4 or R6 can withhold their roster.
   claim after read_farms(_) returned _ {
     loans.find_farms failed _

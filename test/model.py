@@ -41,7 +41,7 @@ def read_farms(data):
             has_header = True
             continue
         match = re.fullmatch(
-            r'([^",\x00-\x1f\x7f]{1,60}),([0-9]+)(?:\.([0-9]{1,2}))?,([0-9]+),([0-9]+)',
+            r'(?![-=+@])([^",\x00-\x1f\x7f]{1,60}),([0-9]+)(?:\.([0-9]{1,2}))?,([0-9]+),([0-9]+)',
             ",".join(fields),
         )
         if not match:
@@ -71,7 +71,7 @@ def closed_minutes(closures, refill):
 
 def read_loan(value):
     usage = Failure(2, USAGE)
-    name = r'(?! )([^",\x00-\x1f\x7f]{1,60})(?<! )'
+    name = r'(?![-=+@ ])([^",\x00-\x1f\x7f]{1,60})(?<! )'
     try:
         match = re.fullmatch(f"{name},{name},([0-9]+)", value.decode())
     except UnicodeDecodeError:
@@ -141,7 +141,7 @@ def generate(rng):
     data = bytearray(text.encode())
     for _ in range(rng.choice([0, 0, 1, 2])):
         at = rng.choice([rng.randrange(len(data)), len(data) - 1])
-        damage = rng.choice([b"", BOM] + [bytes([byte]) for byte in b'\r\n\t ,."09x\x00\xff'])
+        damage = rng.choice([b"", BOM] + [bytes([byte]) for byte in b'\r\n\t ,."=+-@09x\x00\xff'])
         data[at : at + rng.randrange(2)] = damage
     return bytes(data)
 
@@ -161,7 +161,7 @@ def generate_loan(rng, names):
     value = bytearray(f"{lender},{borrower},{rng.choice(['', '00'])}{minutes}".encode())
     if rng.randrange(10) == 0:
         at = rng.randrange(len(value) + 1)
-        damage = rng.choice([b""] + [bytes([byte]) for byte in b'\n ,"-9A\xff'])
+        damage = rng.choice([b""] + [bytes([byte]) for byte in b'\n ,"=+-@9A\xff'])
         value[at : at + rng.randrange(2)] = damage
     return bytes(value)
 
