@@ -31,8 +31,9 @@ where the ticket would give a roster, so a farm that has lent its whole turn is 
 12. A FILE that's seen to change while it's read never gives a roster.
 
 ## Other rules
-- Except in finding duplicates, a space is U+0020 alone. A tab, or a CR that no LF follows, makes its
-  line malformed.
+- Except in finding duplicates, a space is U+0020 alone. So a name may begin with a no-break space
+  and then `=`, and is printed with both.
+- A tab, or a CR that no LF follows, makes its line malformed.
 - Numbers may have any number of leading zeros, and so may `--refill`'s and a loan's minutes.
 - A loan of 0 minutes moves nothing, but its farms still have to be in the list.
 - A name in a loan that isn't UTF-8 is a `usage` failure, since no farm could have it.

@@ -43,6 +43,9 @@ as they'd be printed, with all loans counted, so a loan or another `--start` can
 or cure it. Even a loan between two other farms can, since it moves the turns between them. A fill
 still counts only once in a turn, however many lines that has.
 
+A name can't begin with `=`, `+`, `-` or `@`, since a spreadsheet that opens the roster might run it
+as a formula. Its line is `malformed`, and in a loan it's `usage`. `Noor-2` is fine.
+
 Two names are a `duplicate` if they're equal once every no-break space is read as a space, and spaces
 at either end are dropped. Other names that look alike are different farms, such as `Ali` with a
 Latin A and with a Greek one. Names are printed as given, and a loan has to spell them byte for byte
@@ -110,6 +113,7 @@ The whole run (src/main.stet):
   and neither the list, the turns, the loans nor the lines were refused.
 - Once all of that has succeeded, it tries once to write the roster for that list, with the start,
   closures, refill and loans that it read. It writes nothing else there.
+- No name on a roster begins with `=`, `+`, `-` or `@`.
 - It exits with 0 exactly when that write succeeds.
 - No index, conversion or arithmetic in src/ can crash it, short of some 2^63 bytes of input. That
   doesn't cover the code in Stet's own library.

@@ -4,6 +4,7 @@ import ./turns { Area, Farm, Minutes, max_farms }
 
 const header: List<Text> = ["farm", "acres", "fill", "drain"]
 const max_name_code_points = 60
+const formula_signs = ascii_set("=+-@")  // A spreadsheet may run a cell that begins with one.
 
 pub data NamedFarm { name: Text, farm: Farm }
 
@@ -157,6 +158,7 @@ fn parse_farm(fields: [List<u8>]) -> NamedFarm? {
 pub fn parse_name(field: [u8]) -> Str? {
   name = try field.utf8()
   if field.any(byte => byte is 0x00..=0x1f | 0x7f | '"') { return none }
+  if field.first() is some(first) and formula_signs.has(first) { return none }
   if 1 <= name.char_count() <= max_name_code_points { name } else { none }
 }
 

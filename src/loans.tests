@@ -5,7 +5,8 @@ fn named(lender: Str, borrower: Str, minutes: Minutes) -> NamedLoan {
 }
 
 expect parse("Ali,Chand,120") == named("Ali", "Chand", 120)
-expect parse("Gul  Khan,-2,0") == named("Gul  Khan", "-2", 0)
+expect parse("Gul  Khan,2,0") == named("Gul  Khan", "2", 0)
+expect parse("Gul  Khan,-2,0") is none
 
 test "a loan has three parts, with no spaces around them" {
   expect parse(each("", "A", "A,B", "A,5", "A,B,5,", ",A,B,5", "A,B,C,5", "A;B;5")) is none

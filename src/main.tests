@@ -277,7 +277,7 @@ test "a refusal without the loans comes before one that they cause" with scenari
 
 test "a loan's names are taken and printed as they are" with scenarios {
   with_tool(() => {
-    for name in ["--lend", "B \\ \u{85}\u{200f}بانو"] {
+    for name in ["A --lend", "B \\ \u{85}\u{200f}بانو"] {
       expect run_command("--lend '{name},A,40'", input: "{top}A,1,0,0\n{name},1,0,0")
         == printed(["A,Mon 06:00,Thu 18:40,5040,5080", "{name},Thu 18:40,Mon 06:00,5040,5000"])
       expect run_command("--lend '{name},A,40'", input: "{top}A,1,0,0")
@@ -343,6 +343,7 @@ test "a bad command line is reported before a missing file" with scenarios {
       "absent --lend ''",
       "absent --lend A B 5",
       "absent --lend 'A, B,5'",
+      "absent --lend --lend,A,40",
       "absent --lend A,B,5 --lend A,B,10080",
       "absent --lend=A,B,5",
     ] {

@@ -206,7 +206,7 @@ for _ in range(1000):
 assert outcomes.count(0) > 500 and outcomes.count(5) > 50, outcomes
 
 # The runtime uses U+10FEFF to stand for the byte FF in an argument, but a name may really have it.
-all_names = ["A", "a", "AA", "Gul Khan", "-1", "\U0010feff", "🌾" * 60]
+all_names = ["A", "a", "AA", "Gul Khan", "1-1", "\U0010feff", "🌾" * 60]
 outcomes = []
 for _ in range(2000):
     names = rng.sample(all_names, rng.randrange(2, 7))
