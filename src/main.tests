@@ -180,7 +180,7 @@ test "the owner's examples of rosters with loans" with scenarios {
 test "the owner's examples of failures with loans" with scenarios {
   with_tool(() => {
     expect run_command("--lend Chand,Ali,6000 --lend Bano,Ali,3373", input: three_farms)
-      == refused(5, "too short: Bano")
+      == refused(5, "too short: Bano, after loans")
     expect run_command("--lend A,B,500", input: "{top}A,99,0,0\nB,1,0,200\n")
       == refused(5, "too short: B")
     expect run_command(
@@ -193,7 +193,8 @@ test "the owner's examples of failures with loans" with scenarios {
 
 test "a loan can't leave a farm with no more than its fill" with scenarios {
   with_tool(() => {
-    expect run_command("--lend Ali,Bano,1677", input: three_farms) == refused(5, "too short: Ali")
+    expect run_command("--lend Ali,Bano,1677", input: three_farms)
+      == refused(5, "too short: Ali, after loans")
     expect run_command("--lend Ali,Bano,1676", input: three_farms) == printed([
       "Ali,Mon 06:00,Mon 06:31,1677,31",
       "Bano,Mon 06:31,Thu 18:40,3353,5049",
@@ -243,6 +244,15 @@ test "a loan or another start can give a farm the one line that it needs" with s
     later = run_command("--closed 22:00-04:00 --start 'Mon 06:16'", input: input)
     expect later.exit_code == 0
     expect later.stdout.lines()[2..4] == ["B,Mon 21:58,Mon 22:00,3,2", "B,Tue 04:00,Tue 04:31,,31"]
+  })
+}
+
+test "a farm that has lent too much is named ahead of one that's split" with scenarios {
+  with_tool(() => {
+    expect run_command(
+      "--closed 'Mon 06:25-Tue 06:25' --lend Ali,Bano,1420 --lend Chand,Bano,4270",
+      input: three_farms,
+    ) == refused(5, "too short: Chand, after loans")
   })
 }
 
