@@ -285,6 +285,25 @@ test "a refusal without the loans comes before one that they cause" with scenari
   })
 }
 
+test "a refusal says that it's after loans exactly when the list alone gives a roster" (
+  fill: u8,
+  drain: u8,
+  lent: turns.Minutes,
+  borrowed: turns.Minutes,
+) with scenarios {
+  with_tool(() => {
+    input = "{top}A,99,{fill},0\nB,1,{fill},{drain}\n"
+    alone = run_command("", input: input)
+    outcome = run_command("--lend A,B,{lent} --lend B,A,{borrowed}", input: input)
+    if alone.exit_code != 0 {
+      expect outcome == alone and alone == refused(5, "too short: B")
+    } else if outcome.exit_code != 0 {
+      lender = if lent > borrowed { "A" } else { "B" }
+      expect outcome == refused(5, "too short: {lender}, after loans")
+    }
+  })
+}
+
 test "a loan's names are taken and printed as they are" with scenarios {
   with_tool(() => {
     for name in ["A --lend", "B \\ \u{85}\u{200f}بانو"] {

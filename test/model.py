@@ -105,7 +105,7 @@ def roster(data, time, closed, loans):
     short = [name for name, turn in zip(names, turns) if turn <= 0]
     short += [name for name, turn, fill in zip(names, turns, fills) if turn <= fill]
     if short:
-        raise Failure(5, f"too short: {short[0]}")
+        raise Failure(5, f"too short: {short[0]}, after loans")
     output = "farm,start,end,share,turn\n"
     for name, left, shown_share, fill in zip(names, turns, shares, fills):
         longest = 0
