@@ -1,15 +1,5 @@
 # Notes
 
-## Open questions about the spec
-May a farm lend so much that what's left of its turn doesn't outlast its fill? The ticket on loans
-says that a farm "may lend any part of its turn", and only refuses one that lends all of it. But
-rule 4 below, which the ticket doesn't name, says that a turn is always longer than its fill. Such a
-farm would hold the canal and get no water.
-
-Until the owner decides, rule 4 stands, and that's `too short: NAME`. So Ali, with a turn of 1707
-and a fill of 30, may lend 1676 minutes, but not 1677 to 1706. This last test of R6 only applies
-where the ticket would give a roster, so a farm that has lent its whole turn is named ahead of it.
-
 ## Rules that must always hold
 1. Every open minute belongs to exactly one farm, and nobody is given a minute that isn't open,
    whatever the start and the closures.

@@ -29,7 +29,7 @@ same farms in farms.csv:
 
 `--lend "Ali,Chand,120"` takes 120 minutes off Ali's turn, and adds them to Chand's. Shares stay as
 they were. Give as many loans as you need, in any order. With all of them counted, each farm has to
-keep more of its turn than its fill takes, or it's `too short` (see the open question in NOTES.md).
+keep more of its turn than its fill takes, or it's `too short: NAME, after loans`.
 
     $ tmp/main --lend "Ali,Chand,120" farms.csv
     farm,start,end,share,turn

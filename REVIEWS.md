@@ -1,5 +1,9 @@
 # Reviews
 
+The owner has since settled every question in the two reviews below. The program changed for the
+first review's 1, 2 and 4, for the FILE that grows in its 3, and for the second's 1 and 3. The rest
+stay as the reviews found them. SPEC.md has today's rules.
+
 ## 2027-01-06, of b669424 (with closures and loans)
 No bug found.
 
@@ -28,8 +32,7 @@ None of these goes against SPEC.md, but each could hurt a user. "The README's fa
    leaves Ali 25 and 22 minutes.
 2. **May a farm keep no more than its fill?** With the README's farms, `--lend Ali,Bano,1677`
    is `too short: Ali`, though Ali's turn is 1707 and the ticket says that a farm "may lend any part
-   of its turn". This is the open question in NOTES.md. The message doesn't say that the loan is
-   the cause, or how much Ali could lend.
+   of its turn". The message doesn't say that the loan is the cause, or how much Ali could lend.
 3. **Should a list that may be incomplete be refused?** If the README's list loses its last two
    bytes, it ends in `Chand,30,10,4`. All three turns change, and it exits 0, since R1 doesn't ask
    for a last line ending. A farm that's added to FILE while it's read is left out with no warning,
@@ -67,7 +70,7 @@ The first review drew its inputs at random, so this one went through small cases
 File permissions weren't tried, since the review ran as root.
 
 ### For the owner to decide
-None of these goes against SPEC.md. The first review's five questions are still open.
+None of these goes against SPEC.md.
 
 1. **Should a FILE that's saved again while it's read be refused?** Take the README's farms. After
    the program opens FILE and before it reads it, save it in place with Ali's `10` changed to

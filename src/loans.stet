@@ -116,7 +116,7 @@ pub fn apply(loans: [Loan], farms: [Farm], planned: [Turn]) -> List<Turn> {
 
   if turns.find_where(turn => turn.length <= 0) is some(place) { fail Overlent { place } }
 
-  // A turn has to outlast its fill too. See the open question in NOTES.md.
+  // A turn has to outlast its fill too, or its farm would hold the canal and get no water.
   for place, farm in farms {
     if turns[place].length <= farm.fill { fail Overlent { place } }
   }

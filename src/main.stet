@@ -141,7 +141,7 @@ fn main() -> u8 {
   }
 
   with_loans = loans.apply(agreed, unnamed, plan) catch overlent {
-    return report(5, "too short: {farms[overlent.place].name}")
+    return report(5, "too short: {farms[overlent.place].name}, after loans")
   }
 
   layout = stretches.lay_out(open, with_loans)
