@@ -57,9 +57,9 @@ in this way. And a list that arrives already cut short may pass for a whole one:
 digit, `Chand,30,10,40` is still a farm.
 
 ## What's proved
-P1 to P8 and R1 to R11 are the promises and rules in SPEC.md. Three jobs are only tested: reading the
-arguments, splitting the input into fields, and saying what went wrong. All that follows relies on
-the first two.
+P1 to P8 and R1 to R11 are the promises and rules in SPEC.md. Four jobs are only tested: reading the
+arguments, splitting the input into fields, noticing that FILE has changed, and saying what went
+wrong. All that follows relies on the first two.
 
 Shares (src/shares.stet):
 - Each farm gets one share, less than a minute from what its acres entitle it to. The shares total
@@ -84,7 +84,7 @@ Loans (src/loans.stet):
 - The turns still total the open minutes, and each is still longer than its fill.
 - Loans between listed farms are refused exactly when they'd leave a turn no longer than its fill.
   The farm at fault is the first that has lent its whole turn or more, or if none has, the first
-  that's left too short.
+  that's left too short. Loans that pass can still give lines that are refused (P8, below).
 
 Closures and the roster's lines (src/closures.stet, src/stretches.stet and src/roster.stet):
 - A minute is open exactly when it's in no closure, and not in the refill after one (R9 and R10).
