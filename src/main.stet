@@ -3,28 +3,16 @@ must only panic explicitly
 
 import io
 import system
-import ./closures { Closure, Refill }
+import ./closures
 import ./farm_list { Fault, NamedFarm }
-import ./loans { NamedLoan }
+import ./loans
+import ./options
 import ./roster
 import ./stretches
 import ./turns
-import ./week
 
 const usage_line = `usage: roster [--start "Ddd HH:MM"] [--closed FROM-TO]... [--refill N] [--lend FARM,FARM,N]... [FILE]`
-const default_start: week.Time = 6 * 60  // Mon 06:00
-const max_name_bytes = 255               // Of one file or folder in a path.
-
-data Options {
-  start: week.Time,
-  closed: List<Closure>,
-  refill: Refill,
-  loans: List<NamedLoan>,
-  file: Path?,
-}
-
-// What the next argument has to be, after an option.
-type AwaitedValue = start | closure | refill | loan
+const max_name_bytes = 255  // Of one file or folder in a path.
 
 fn main() -> u8 {
   // All that's ever printed is the roster for the farms that were read, with the start, closures
@@ -33,18 +21,18 @@ fn main() -> u8 {
   claim never uses Stdout except [io.write_stdout]
   claim io.write_stdout.calls.size <= 1
   claim before read_farms(file) {
-    last read_options returned some(asked) and file == asked.file
+    last options.read returned some(asked) and file == asked.file
   }
 
   claim before closures.open_minutes(start, closed, refill) {
-    last read_options returned some(asked)
+    last options.read returned some(asked)
       and start == asked.start
       and closed == asked.closed
       and refill == asked.refill
   }
 
   claim before loans.find_farms(given, names) {
-    last read_options returned some(asked)
+    last options.read returned some(asked)
       and last read_farms returned listed
       and given == asked.loans
       and names == listed
@@ -117,21 +105,21 @@ fn main() -> u8 {
   claim never uses Log except [report]
   claim report.calls.size == if result == 0 { 0 } else { 1 }
 
-  options = read_options() else return report(2, usage_line)
+  asked = options.read() else return report(2, usage_line)
 
-  farms = read_farms(options.file) catch e {
+  farms = read_farms(asked.file) catch e {
     return match e {
-      io.Error(error) if is_missing_file(error, options) => report(3, "missing file: {error}")
+      io.Error(error) if is_missing_file(error, asked) => report(3, "missing file: {error}")
       io.Error(error) => report(3, "cannot read: {error}")
       Fault(fault) => report(4, describe(fault))
     }
   }
 
-  agreed = loans.find_farms(options.loans, farms) catch unknown {
+  agreed = loans.find_farms(asked.loans, farms) catch unknown {
     return report(4, "unknown farm: {unknown.name}")
   }
 
-  open = closures.open_minutes(options.start, options.closed, options.refill)
+  open = closures.open_minutes(asked.start, asked.closed, asked.refill)
   unnamed = farms.map(named => named.farm)
   plan = turns.plan(unnamed, open.size) catch refusal {
     return match refusal {
@@ -154,37 +142,6 @@ fn main() -> u8 {
   }
 
   0
-}
-
-// std/cli would accept more than the spec does, such as --help, -- and --start=….
-fn read_options() -> Options? {
-  var start: week.Time? = none, refill: Refill? = none, file: Path? = none
-  var closed = List<Closure>(), lent = List<NamedLoan>(), awaited: AwaitedValue? = none
-  for arg in Env.args() {
-    if awaited.take() is some(value) {
-      match value {
-        :start => start = try week.parse(arg)
-        :closure => closed.push(try closures.parse(arg))
-        :refill => refill = try Refill.of(try arg.parse_digits(10))
-        :loan => lent.push(try loans.parse(arg.exact_bytes()))
-      }
-    } else if arg == "--start" and start is none {
-      awaited = :start
-    } else if arg == "--closed" {
-      awaited = :closure
-    } else if arg == "--refill" and refill is none {
-      awaited = :refill
-    } else if arg == "--lend" {
-      awaited = :loan
-    } else if not arg.starts_with("-") and file is none {
-      file = "{arg}"
-    } else {
-      return none
-    }
-  }
-
-  if awaited is not none { return none }
-  Options { start: start else default_start, closed, refill: refill else 0, loans: lent, file }
 }
 
 fn read_farms(file: Path?) -> List<NamedFarm> {
@@ -231,8 +188,8 @@ fn has_impossible_name(path: Path) -> Bool {
     or system.raw_name_bytes(path.display()).split('/').any(name => name.size > max_name_bytes)
 }
 
-fn is_missing_file(error: io.Error, options: Options) -> Bool {
-  options.file is not none and error.reason is :missing | :not_folder
+fn is_missing_file(error: io.Error, asked: options.Options) -> Bool {
+  asked.file is not none and error.reason is :missing | :not_folder
 }
 
 fn describe(fault: Fault) -> Text {
