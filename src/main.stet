@@ -2,9 +2,9 @@
 must only panic explicitly
 
 import io
-import system
 import ./closures
-import ./farm_list { Fault, NamedFarm }
+import ./farm_list { Fault }
+import ./input { ReadError, read_farms }
 import ./loans
 import ./options
 import ./roster
@@ -12,7 +12,6 @@ import ./stretches
 import ./turns
 
 const usage_line = `usage: roster [--start "Ddd HH:MM"] [--closed FROM-TO]... [--refill N] [--lend FARM,FARM,N]... [FILE]`
-const max_name_bytes = 255  // Of one file or folder in a path.
 
 fn main() -> u8 {
   // All that's ever printed is the roster for the farms that were read, with the start, closures
@@ -109,8 +108,8 @@ fn main() -> u8 {
 
   farms = read_farms(asked.file) catch e {
     return match e {
-      io.Error(error) if is_missing_file(error, asked) => report(3, "missing file: {error}")
-      io.Error(error) => report(3, "cannot read: {error}")
+      ReadError.missing_file(error) => report(3, "missing file: {error}")
+      ReadError.unreadable(error) => report(3, "cannot read: {error}")
       Fault(fault) => report(4, describe(fault))
     }
   }
@@ -142,54 +141,6 @@ fn main() -> u8 {
   }
 
   0
-}
-
-fn read_farms(file: Path?) -> List<NamedFarm> {
-  // A list is only given once all of the input has been read and parsed, so a read that fails
-  // partway never gives the week to just the farms before it.
-  claim before io.stdin { file is none }
-  claim before io.open(path) { file == path }
-  claim after io.Reader.next returned some(piece) { farm_list.Parser.add(piece: piece) called }
-  claim if succeeds {
-    io.Reader.next never failed
-      and io.Reader.next returned none
-      and last farm_list.Parser.finish returned listed
-      and result == listed
-  }
-
-  // Nor does a FILE that's seen to change give a list.
-  claim if succeeds { io.File.fail_if_changed never failed }
-
-  var parser = farm_list.Parser.new()
-  if file is some(path) { feed_file(edit parser, path) } else { feed(edit parser, io.stdin()) }
-  parser.finish()
-}
-
-// Fails if it's an ordinary file and changes meanwhile, since what was read may be neither list.
-fn feed_file(edit parser: farm_list.Parser, path: Path) {
-  // Opening it would fail as `invalid`, like a loop of links, or beyond a link as `denied`.
-  if has_impossible_name(path) { fail io.error(path, :missing) }
-
-  file = io.open(path)
-  if file.stat().kind is :file {
-    file.fail_if_changed(() => feed(edit parser, file.reader()))
-  } else {
-    feed(edit parser, file.reader())
-  }
-}
-
-fn feed(edit parser: farm_list.Parser, take input: io.Reader) {
-  for piece in take input { parser.add(piece) }
-}
-
-// No file has an empty name, which makes an invalid Path, or one that's too long for the system.
-fn has_impossible_name(path: Path) -> Bool {
-  not path.is_valid()
-    or system.raw_name_bytes(path.display()).split('/').any(name => name.size > max_name_bytes)
-}
-
-fn is_missing_file(error: io.Error, asked: options.Options) -> Bool {
-  asked.file is not none and error.reason is :missing | :not_folder
 }
 
 fn describe(fault: Fault) -> Text {
