@@ -1,6 +1,6 @@
 // Minutes that one farm lends to another (R11).
 import ./farm_list { NamedFarm, parse_minutes, parse_name }
-import ./turns { Farm, Minutes, Turn }
+import ./turns { Minutes, Turn }
 
 // A loan as the command line gives it.
 pub data NamedLoan { lender: Text, borrower: Text, minutes: Minutes }
@@ -9,9 +9,6 @@ pub data NamedLoan { lender: Text, borrower: Text, minutes: Minutes }
 pub data Loan { lender: Size, borrower: Size, minutes: Minutes }
 
 pub data UnknownFarm { name: Text }
-
-// The place of a farm that has lent more than it can spare.
-pub data Overlent { place: Int }
 
 // Reads "Ali,Chand,120".
 pub fn parse(value: [u8]) -> NamedLoan? {
@@ -68,41 +65,19 @@ fn place_of(name: Str, farms: [NamedFarm]) -> Size {
   farms.find_where(named => named.name == name) else fail UnknownFarm { name }
 }
 
-// Returns the turns with all the loans counted, or fails with Overlent (R6).
-pub fn apply(loans: [Loan], farms: [Farm], planned: [Turn]) -> List<Turn> {
-  proved require farms.size == planned.size
+// Returns the turns with all the loans counted. A farm that lends too much is left with a length of
+// zero or less, which R6 then refuses.
+pub fn apply(loans: [Loan], planned: [Turn]) -> List<Turn> {
   proved require every turn in planned { 1 <= turn.length <= 10080 }
   proved require every loan in loans { loan.lender < planned.size and loan.borrower < planned.size }
 
   // R7 and P7: each turn gains what its farm borrows and loses what it lends, and no share changes.
-  claim if succeeds {
-    result.size == planned.size and every i, turn in result {
-      turn.share == planned[i].share and turn.length == length_after(loans, planned, i)
-    }
+  claim result.size == planned.size and every i, turn in result {
+    turn.share == planned[i].share and turn.length == length_after(loans, planned, i)
   }
 
-  // No minute is made or lost, and everyone still gets water, whatever they lend.
-  claim if succeeds {
-    result.sum(turn => turn.length) == planned.sum(turn => turn.length)
-  }
-
-  claim if succeeds {
-    every i, turn in result { turn.length > farms[i].fill }
-  }
-
-  // R6: it refuses only to keep that so. It names the first farm that has lent its whole turn, or
-  // if none has, the first whose turn doesn't outlast its fill.
-  claim succeeds == every i, farm in farms { length_after(loans, planned, i) > farm.fill }
-  claim if fails Overlent(short) {
-    0 <= short.place < farms.size
-      and if length_after(loans, planned, short.place) <= 0 {
-        every i in 0..short.place { length_after(loans, planned, i) > 0 }
-      } else {
-        length_after(loans, planned, short.place) <= farms[short.place].fill
-          and (every i in 0..farms.size { length_after(loans, planned, i) > 0 })
-          and every i in 0..short.place { length_after(loans, planned, i) > farms[i].fill }
-      }
-  }
+  // No minute is made or lost.
+  claim result.sum(turn => turn.length) == planned.sum(turn => turn.length)
 
   var turns = copy planned
   for at, loan in loans {
@@ -112,13 +87,6 @@ pub fn apply(loans: [Loan], farms: [Farm], planned: [Turn]) -> List<Turn> {
 
     turns[loan.lender].length -= loan.minutes
     turns[loan.borrower].length += loan.minutes
-  }
-
-  if turns.find_where(turn => turn.length <= 0) is some(place) { fail Overlent { place } }
-
-  // A turn has to outlast its fill too, or its farm would hold the canal and get no water.
-  for place, farm in farms {
-    if turns[place].length <= farm.fill { fail Overlent { place } }
   }
 
   turns
@@ -142,24 +110,13 @@ spec fn length_after(loans: [Loan], planned: [Turn], place: Int) -> Int {
 }
 
 // P7: whatever the other loans, one more changes just two turns, by its minutes, and no share.
-pub proof fn a_loan_changes_two_turns(
-  others: [Loan],
-  loan: Loan,
-  all: [Loan],
-  farms: [Farm],
-  planned: [Turn],
-) {
+pub proof fn a_loan_changes_two_turns(others: [Loan], loan: Loan, all: [Loan], planned: [Turn]) {
   require all == others + [loan], loan.lender != loan.borrower
-  require farms.size == planned.size, every turn in planned { 1 <= turn.length <= 10080 }
+  require every turn in planned { 1 <= turn.length <= 10080 }
   require every each in all { each.lender < planned.size and each.borrower < planned.size }
 
-  // Neither is refused, or there would be no turns to compare.
-  require every i, farm in farms {
-    length_after(others, planned, i) > farm.fill and length_after(all, planned, i) > farm.fill
-  }
-
-  spec before = apply(others, farms, planned)
-  spec after = apply(all, farms, planned)
+  spec before = apply(others, planned)
+  spec after = apply(all, planned)
   claim after[loan.lender].length == before[loan.lender].length - loan.minutes
   claim after[loan.borrower].length == before[loan.borrower].length + loan.minutes
   claim every i, turn in after {
@@ -167,7 +124,7 @@ pub proof fn a_loan_changes_two_turns(
   }
 }
 
-// R11: the order of the loans doesn't matter. `apply` goes by these lengths alone, even to refuse.
+// R11: the order of the loans doesn't matter. These lengths are all that `apply` changes.
 pub proof fn order_is_ignored(loans: [Loan], reordered: [Loan], planned: [Turn], place: Int) {
   require is_permutation(loans, reordered), 0 <= place < planned.size
   claim length_after(loans, planned, place) == length_after(reordered, planned, place)

@@ -1,4 +1,4 @@
-import ./turns { plan }
+import ./turns { Farm, plan }
 
 fn named(lender: Str, borrower: Str, minutes: Minutes) -> NamedLoan {
   NamedLoan { lender, borrower, minutes }
@@ -44,20 +44,22 @@ test "a farm can't lend to itself, going by the bytes of its name" {
 }
 
 // The spec's first example.
-const village: List<NamedFarm> = [
+pub const village: List<NamedFarm> = [
   NamedFarm { name: "Ali", farm: Farm { area: 1000, fill: 30, drain: 0 } },
   NamedFarm { name: "Bano", farm: Farm { area: 2000, fill: 20, drain: 0 } },
   NamedFarm { name: "Chand", farm: Farm { area: 3000, fill: 10, drain: 40 } },
 ]
 
-// Returns the turns' lengths, which are 1707, 3373 and 5000 without a loan.
-fn lengths_with(values: [Str]) -> List<Int> {
+// Returns the village's turns, whose lengths are 1707, 3373 and 5000 without a loan.
+pub fn turns_with(values: [Str]) -> List<Turn> {
   loans = find_farms(values.map(value => parse(value) else panic("not a loan")), village)
   farms = village.map(listed => listed.farm)
-  lent = apply(loans, farms, plan(farms, 10080))
+  lent = apply(loans, plan(farms, 10080))
   expect lent.map(turn => turn.share) == [1677, 3353, 5030]
-  lent.map(turn => turn.length)
+  lent
 }
+
+fn lengths_with(values: [Str]) -> List<Int> { turns_with(values).map(turn => turn.length) }
 
 expect lengths_with([]) == [1707, 3373, 5000]
 expect lengths_with(["Ali,Chand,120"]) == [1587, 3373, 5120]
@@ -75,21 +77,4 @@ test "a farm may pass on what it borrows, whichever loan comes first" {
   expect lengths_with(["Chand,Ali,4000", "Ali,Bano,4000"]) == [1707, 7373, 1000]
   expect lengths_with(["Ali,Bano,10079", "Bano,Chand,10079", "Chand,Ali,10079"])
     == [1707, 3373, 5000]
-}
-
-test "a farm can't lend its whole turn, and the first such farm in the list is named" {
-  expect lengths_with(["Bano,Ali,{each(3373, 3374, 10079)}"]) fails Overlent { place: 1 }
-  expect lengths_with(["Chand,Ali,6000", "Bano,Ali,3373"]) fails Overlent { place: 1 }
-}
-
-test "what a farm keeps has to outlast its fill" {
-  expect lengths_with(["Ali,Bano,1676"]) == [31, 5049, 5000]
-  expect lengths_with(["Ali,Bano,{each(1677, 1706)}"]) fails Overlent { place: 0 }
-  expect lengths_with(["Chand,Bano,4989"]) == [1707, 8362, 11]
-  expect lengths_with(["Chand,Bano,4990"]) fails Overlent { place: 2 }
-  expect lengths_with(["Chand,Bano,4990", "Ali,Bano,1677"]) fails Overlent { place: 0 }
-}
-
-test "a farm that has lent its whole turn is named ahead of one that only can't fill" {
-  expect lengths_with(["Ali,Bano,1700", "Chand,Bano,5000"]) fails Overlent { place: 2 }
 }

@@ -3,10 +3,11 @@ must only panic explicitly
 
 import io
 import ./closures
-import ./farm_list { Fault }
+import ./farm_list { Fault, NamedFarm }
 import ./input { ReadError, read_farms }
 import ./loans
 import ./options
+import ./refusals { Refusal, Shortfall }
 import ./roster
 import ./stretches
 import ./turns
@@ -44,13 +45,21 @@ fn main() -> u8 {
       and open_count == minutes.size
   }
 
-  claim before loans.apply(counted, given, lengths) {
-    last read_farms returned listed
-      and last loans.find_farms returned found
+  claim before loans.apply(counted, lengths) {
+    last loans.find_farms returned found
       and last turns.plan returned planned
       and counted == found
-      and given == listed.map(named => named.farm)
       and lengths == planned
+  }
+
+  claim before refusals.check_lending(lengths) {
+    last loans.apply returned changed and lengths == changed
+  }
+
+  claim before refusals.check_turns(given, lengths) {
+    last read_farms returned listed
+      and last refusals.check_lending(lengths) returned _
+      and given == listed.map(named => named.farm)
   }
 
   claim before stretches.lay_out(taken, lengths) {
@@ -60,7 +69,7 @@ fn main() -> u8 {
       and lengths == changed
   }
 
-  claim before stretches.check_fills(lines, given) {
+  claim before refusals.check_lines(given, lines) {
     last read_farms returned listed
       and last stretches.lay_out returned laid_out
       and lines == laid_out
@@ -94,8 +103,9 @@ fn main() -> u8 {
   claim after read_farms(_) returned _ {
     loans.find_farms failed _
       or turns.plan failed _
-      or loans.apply failed _
-      or stretches.check_fills failed _
+      or refusals.check_lending failed _
+      or refusals.check_turns failed _
+      or refusals.check_lines failed _
       or io.write_stdout called
   }
 
@@ -120,25 +130,18 @@ fn main() -> u8 {
 
   open = closures.open_minutes(asked.start, asked.closed, asked.refill)
   unnamed = farms.map(named => named.farm)
-  plan = turns.plan(unnamed, open.size) catch refusal {
-    return match refusal {
-      :no_water => report(5, "no water")
-      :too_short(at) => report(5, "too short: {farms[at].name}")
-    }
+  output = {
+    with_loans = loans.apply(agreed, turns.plan(unnamed, open.size))
+    refusals.check_lending(with_loans)
+    refusals.check_turns(unnamed, with_loans)
+    layout = stretches.lay_out(open, with_loans)
+    refusals.check_lines(unnamed, layout)
+    roster.format(farms, with_loans, layout)
+  } catch refusal {
+    return report(5, describe_refusal(refusal, farms))
   }
 
-  with_loans = loans.apply(agreed, unnamed, plan) catch overlent {
-    return report(5, "too short: {farms[overlent.place].name}, after loans")
-  }
-
-  layout = stretches.lay_out(open, with_loans)
-  stretches.check_fills(layout, unnamed) catch dry {
-    return report(5, "too short: {farms[dry.place].name}, split by a closure")
-  }
-
-  io.write_stdout(roster.format(farms, with_loans, layout)) catch e {
-    return report(1, "cannot write: {e}")
-  }
+  io.write_stdout(output) catch e { return report(1, "cannot write: {e}") }
 
   0
 }
@@ -150,6 +153,21 @@ fn describe(fault: Fault) -> Text {
     :too_many_farms(line_number) => "line {line_number}: too many farms"
     :no_farms => "no farms"
   }
+}
+
+fn describe_refusal(refusal: Refusal, farms: [NamedFarm]) -> Text {
+  require if refusal is :too_short(place, _) { 0 <= place < farms.size }
+
+  match refusal {
+    :no_water => "no water"
+    :too_short(place, shortfall) => "too short: {farms[place].name}{cause(shortfall)}"
+  }
+}
+
+table cause(shortfall: Shortfall) -> Str {
+  :share_within_drain                   => ""
+  :whole_turn_lent or :turn_within_fill => ", after loans"
+  :lines_within_fill                    => ", split by a closure"
 }
 
 // Writes the bytes as they are, since `io.report` would escape some characters of a farm's name.

@@ -245,6 +245,14 @@ test "a loan or another start can give a farm the one line that it needs" with s
   })
 }
 
+test "a farm that has lent its whole turn is named ahead of one that only can't fill"
+    with scenarios {
+  with_tool(() => {
+    expect run_command("--lend Ali,Bano,1700 --lend Chand,Bano,5000", input: three_farms)
+      == refused(5, "too short: Chand, after loans")
+  })
+}
+
 test "a farm that has lent too much is named ahead of one that's split" with scenarios {
   with_tool(() => {
     expect run_command(

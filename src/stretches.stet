@@ -1,12 +1,9 @@
 // Gives the open minutes to the turns, and cuts each turn where it has to pause (R8).
-import ./turns { Farm, Turn }
+import ./turns { Turn }
 import ./week
 
 // Minutes that follow one another without a break.
 pub data Stretch { start: week.Time, length: Size }
-
-// The place of a farm whose channel would never fill, since every stretch of its turn ends first.
-pub data DryFarm { place: Int }
 
 pub fn Stretch.end(self) -> week.Time { week.later(@start, @length) }
 
@@ -64,26 +61,6 @@ fn join_up(minutes: [week.Time]) -> List<Stretch> {
   }
 
   stretches
-}
-
-// Fails with the first DryFarm, if there is one (R6).
-pub fn check_fills(layout: [List<Stretch>], farms: [Farm]) {
-  proved require layout.size == farms.size
-
-  claim succeeds == every at, farm in farms { gets_water(farm, layout[at]) }
-  claim if fails DryFarm(dry) {
-    0 <= dry.place < farms.size
-      and not gets_water(farms[dry.place], layout[dry.place])
-      and every at in 0..dry.place { gets_water(farms[at], layout[at]) }
-  }
-
-  for place, farm in farms {
-    if layout[place].all(stretch => stretch.length <= farm.fill) { fail DryFarm { place } }
-  }
-}
-
-spec fn gets_water(farm: Farm, stretches: [Stretch]) -> Bool {
-  any stretch in stretches { stretch.length > farm.fill }
 }
 
 spec fn taken_by(turns: [Turn]) -> Int { turns.sum(turn => turn.length) }

@@ -20,17 +20,3 @@ test "the end of Sunday doesn't break a stretch, unless it's closed" {
 test "the last stretch is never joined to the first" {
   expect laid_out([5, 6, 3, 4], [4]) == [[(5, 2), (3, 2)]]
 }
-
-// Three farms with these fills, whose stretches have 1 and 3 minutes, 2 and 2, and 3 and 1.
-fn check_three(fills: [Int]) {
-  turns = List.filled(3, Turn { share: 1, length: 4 })
-  layout = lay_out([0, 2, 3, 4, 5, 6, 8, 9, 10, 11, 12, 14], turns)
-  check_fills(layout, fills.map(fill => Farm { area: 1, fill, drain: 0 }))
-}
-
-test "one stretch that's longer than the fill is enough, and the first farm with none is named" {
-  expect check_three([2, 1, 2]) succeeds
-  expect check_three([3, 1, 2]) fails DryFarm { place: 0 }
-  expect check_three([2, 2, 3]) fails DryFarm { place: 1 }
-  expect check_three([2, 1, 3]) fails DryFarm { place: 2 }
-}

@@ -13,13 +13,13 @@ test "the fills have to leave a minute, whatever drains" {
 
 test "a share has to exceed its drain" {
   expect plan([farm(9900, 0, 0), farm(100, 0, 101)], 10080)[1] == Turn { share: 102, length: 1 }
-  expect plan([farm(9900, 0, 0), farm(100, 0, 102)], 10080) fails Refusal.too_short(1)
+  farms = [farm(9900, 0, 0), farm(100, 0, 102)]
+  expect plan(farms, 10080) fails Refusal.too_short(1, :share_within_drain)
 }
 
 test "a share of nothing is too short, and the first such farm is named" {
-  expect plan([farm(9_999_999, 0, 0), farm(1, 5, 0), farm(1, 0, 0)], 10080) fails Refusal.too_short(
-    1
-  )
+  farms = [farm(9_999_999, 0, 0), farm(1, 5, 0), farm(1, 0, 0)]
+  expect plan(farms, 10080) fails Refusal.too_short(1, :share_within_drain)
 }
 
 test "the most farms, with the largest areas and drains" {
