@@ -2,15 +2,13 @@
 must only panic explicitly
 
 import io
-import ./closures
 import ./farm_list { Fault, NamedFarm }
 import ./input { ReadError, read_farms }
-import ./loans
+import ./loans { UnknownFarm }
 import ./options
 import ./refusals { Refusal, Shortfall }
 import ./roster
-import ./stretches
-import ./turns
+import ./schedule { make_roster }
 
 const usage_line = `usage: roster [--start "Ddd HH:MM"] [--closed FROM-TO]... [--refill N] [--lend FARM,FARM,N]... [FILE]`
 
@@ -24,67 +22,14 @@ fn main() -> u8 {
     last options.read returned some(asked) and file == asked.file
   }
 
-  claim before closures.open_minutes(start, closed, refill) {
-    last options.read returned some(asked)
-      and start == asked.start
-      and closed == asked.closed
-      and refill == asked.refill
-  }
-
-  claim before loans.find_farms(given, names) {
-    last options.read returned some(asked)
+  claim before make_roster(listed, terms) {
+    last options.read returned some(given)
+      and terms == given.terms
       and last read_farms returned listed
-      and given == asked.loans
-      and names == listed
-  }
-
-  claim before turns.plan(given, open_count) {
-    last read_farms returned listed
-      and last closures.open_minutes returned minutes
-      and given == listed.map(named => named.farm)
-      and open_count == minutes.size
-  }
-
-  claim before loans.apply(counted, lengths) {
-    last loans.find_farms returned found
-      and last turns.plan returned planned
-      and counted == found
-      and lengths == planned
-  }
-
-  claim before refusals.check_lending(lengths) {
-    last loans.apply returned changed and lengths == changed
-  }
-
-  claim before refusals.check_turns(given, lengths) {
-    last read_farms returned listed
-      and last refusals.check_lending(lengths) returned _
-      and given == listed.map(named => named.farm)
-  }
-
-  claim before stretches.lay_out(taken, lengths) {
-    last closures.open_minutes returned minutes
-      and last loans.apply returned changed
-      and taken == minutes
-      and lengths == changed
-  }
-
-  claim before refusals.check_lines(given, lines) {
-    last read_farms returned listed
-      and last stretches.lay_out returned laid_out
-      and lines == laid_out
-      and given == listed.map(named => named.farm)
   }
 
   claim before io.write_stdout(output) {
-    last read_farms returned listed
-      and last loans.apply returned changed
-      and last stretches.lay_out returned laid_out
-      and last roster.format(names, lengths, lines) returned text
-      and names == listed
-      and lengths == changed
-      and lines == laid_out
-      and output == text.bytes
+    last make_roster returned text and last roster.format returned text and output == text.bytes
   }
 
   // Water reaches every farm on a roster: one of its lines is longer than its fill.
@@ -100,14 +45,7 @@ fn main() -> u8 {
   }
 
   // Once the farms have been read, only an unknown farm, R4 or R6 can withhold their roster.
-  claim after read_farms(_) returned _ {
-    loans.find_farms failed _
-      or turns.plan failed _
-      or refusals.check_lending failed _
-      or refusals.check_turns failed _
-      or refusals.check_lines failed _
-      or io.write_stdout called
-  }
+  claim after read_farms(_) returned _ { make_roster failed _ or io.write_stdout called }
 
   // It exits with 0 exactly when the whole roster was written, and otherwise reports one failure.
   claim (result == 0) == io.write_stdout returned _
@@ -124,21 +62,11 @@ fn main() -> u8 {
     }
   }
 
-  agreed = loans.find_farms(asked.loans, farms) catch unknown {
-    return report(4, "unknown farm: {unknown.name}")
-  }
-
-  open = closures.open_minutes(asked.start, asked.closed, asked.refill)
-  unnamed = farms.map(named => named.farm)
-  output = {
-    with_loans = loans.apply(agreed, turns.plan(unnamed, open.size))
-    refusals.check_lending(with_loans)
-    refusals.check_turns(unnamed, with_loans)
-    layout = stretches.lay_out(open, with_loans)
-    refusals.check_lines(unnamed, layout)
-    roster.format(farms, with_loans, layout)
-  } catch refusal {
-    return report(5, describe_refusal(refusal, farms))
+  output = make_roster(farms, asked.terms) catch e {
+    return match e {
+      UnknownFarm(unknown) => report(4, "unknown farm: {unknown.name}")
+      Refusal(refusal) => report(5, describe_refusal(refusal, farms))
+    }
   }
 
   io.write_stdout(output) catch e { return report(1, "cannot write: {e}") }

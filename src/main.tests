@@ -3,6 +3,7 @@ import sim
 import system { FakeDisk, FakeEnv, FakeStdin, FakeStdout, FsError }
 import unix { FakeStderr }
 import server/scenarios { CommandResult, run_command, write_file }
+import ./turns
 
 const top = "farm,acres,fill,drain\n"
 const usage = `usage: roster [--start "Ddd HH:MM"] [--closed FROM-TO]... [--refill N] [--lend FARM,FARM,N]... [FILE]`

@@ -1,15 +1,13 @@
 // Reads the command line.
 import ./closures { Closure, Refill }
 import ./loans { NamedLoan }
+import ./schedule { Terms }
 import ./week
 
 const default_start: week.Time = 6 * 60  // Mon 06:00
 
 pub data Options {
-  start: week.Time,
-  closed: List<Closure>,
-  refill: Refill,
-  loans: List<NamedLoan>,
+  terms: Terms,
   file: Path?,  // Without one, the list comes from standard input.
 }
 
@@ -45,5 +43,6 @@ pub fn read() -> Options? {
   }
 
   if awaited is not none { return none }
-  Options { start: start else default_start, closed, refill: refill else 0, loans: lent, file }
+  terms = Terms { start: start else default_start, closed, refill: refill else 0, loans: lent }
+  Options { terms, file }
 }
