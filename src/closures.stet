@@ -1,12 +1,10 @@
 // The times when the canal is closed, and the minutes that are left open (R9 and R10).
-import ./week
+import ./week { Minutes }
 
 // It includes `from` and excludes `to`, and wraps round if `to` is the earlier one.
 pub type Closure =
   | weekly(from: week.Time, to: week.Time)
   | daily(from: week.TimeOfDay, to: week.TimeOfDay)
-
-pub type Refill = Int where 0 <= it <= 10_079  // In minutes.
 
 // Reads "Wed 06:00-Thu 06:00" or "22:00-04:00".
 pub fn parse(text: Str) -> Closure? {
@@ -18,7 +16,7 @@ pub fn parse(text: Str) -> Closure? {
 }
 
 // Returns the open minutes, going round the week once from the start.
-pub fn open_minutes(start: week.Time, closures: [Closure], refill: Refill) -> List<week.Time> {
+pub fn open_minutes(start: week.Time, closures: [Closure], refill: Minutes) -> List<week.Time> {
   // Each open minute is there once, and no other minute is.
   claim every minute: week.Time {
     result.count(listed => listed == minute) == Int(is_open(minute, closures, refill))
@@ -58,7 +56,7 @@ pub fn open_minutes(start: week.Time, closures: [Closure], refill: Refill) -> Li
 }
 
 // The refill makes the closure that much longer.
-fn Closure.includes(self, minute: week.Time, refill: Refill) -> Bool {
+fn Closure.includes(self, minute: week.Time, refill: Minutes) -> Bool {
   claim result == any earlier in minute - refill..=minute { is_closed(earlier, self) }
 
   (since_closing, since_reopening) = match self {

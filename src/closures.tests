@@ -43,7 +43,7 @@ test "a closure with a part cut out or replaced is read only if it's still exact
   }
 }
 
-fn open_with(texts: [Str], refill: Refill = 0, start: week.Time = 0) -> List<week.Time> {
+fn open_with(texts: [Str], refill: Minutes = 0, start: week.Time = 0) -> List<week.Time> {
   open_minutes(start, texts.map(text => parse(text) else panic("not a closure")), refill)
 }
 
@@ -93,7 +93,7 @@ type FewClosures = List<Closure> where it.size <= 4
 test "matches striking out each closure's minutes" (
   start: week.Time,
   closures: FewClosures,
-  longest: Refill,
+  longest: Minutes,
 ) {
   refill = longest / each(1, 100)  // A long refill seldom leaves anything open.
   var is_open = List.filled(10080, true)

@@ -1,6 +1,7 @@
 // Reads the list of farms, and finds the first thing that's wrong with it.
 import ./rows { Row, Splitter }
-import ./turns { Area, Farm, Minutes, max_farms }
+import ./turns { Area, Farm, max_farms }
+import ./week
 
 const header: List<Text> = ["farm", "acres", "fill", "drain"]
 const max_name_code_points = 60
@@ -149,8 +150,8 @@ fn parse_farm(fields: [List<u8>]) -> NamedFarm? {
     name: try parse_name(name),
     farm: Farm {
       area: try parse_area(acres),
-      fill: try parse_minutes(fill),
-      drain: try parse_minutes(drain),
+      fill: try week.parse_minutes(fill),
+      drain: try week.parse_minutes(drain),
     },
   }
 }
@@ -178,8 +179,6 @@ fn parse_hundredths(digits: [u8]) -> Int? {
     else => none
   }
 }
-
-pub fn parse_minutes(field: [u8]) -> Minutes? { Minutes.of(try field.parse_digits(10)) }
 
 // The rest is SPEC.md's wording, for the claims.
 

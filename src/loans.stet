@@ -1,6 +1,7 @@
 // Minutes that one farm lends to another (R11).
-import ./farm_list { NamedFarm, parse_minutes, parse_name }
-import ./turns { Minutes, Turn }
+import ./farm_list { NamedFarm, parse_name }
+import ./turns { Turn }
+import ./week { Minutes }
 
 // A loan as the command line gives it.
 pub data NamedLoan { lender: Text, borrower: Text, minutes: Minutes }
@@ -18,7 +19,7 @@ pub fn parse(value: [u8]) -> NamedLoan? {
   NamedLoan {
     lender: try parse_party(lender),
     borrower: try parse_party(borrower),
-    minutes: try parse_minutes(minutes),
+    minutes: try week.parse_minutes(minutes),
   }
 }
 

@@ -3,7 +3,7 @@ import sim
 import system { FakeDisk, FakeEnv, FakeStdin, FakeStdout, FsError }
 import unix { FakeStderr }
 import server/scenarios { CommandResult, run_command, write_file }
-import ./turns
+import ./week
 
 const top = "farm,acres,fill,drain\n"
 const usage = `usage: roster [--start "Ddd HH:MM"] [--closed FROM-TO]... [--refill N] [--lend FARM,FARM,N]... [FILE]`
@@ -295,8 +295,8 @@ test "a refusal without the loans comes before one that they cause" with scenari
 test "a refusal says that it's after loans exactly when the list alone gives a roster" (
   fill: u8,
   drain: u8,
-  lent: turns.Minutes,
-  borrowed: turns.Minutes,
+  lent: week.Minutes,
+  borrowed: week.Minutes,
 ) with scenarios {
   with_tool(() => {
     input = "{top}A,99,{fill},0\nB,1,{fill},{drain}\n"

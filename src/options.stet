@@ -1,8 +1,8 @@
 // Reads the command line.
-import ./closures { Closure, Refill }
+import ./closures { Closure }
 import ./loans { NamedLoan }
 import ./schedule { Terms }
-import ./week
+import ./week { Minutes }
 
 const default_start: week.Time = 6 * 60  // Mon 06:00
 
@@ -17,14 +17,14 @@ type AwaitedValue = start | closure | refill | loan
 // Returns none if the command line has any mistake. It's read by hand because std/cli would accept
 // more than the spec does, such as --help, -- and --start=….
 pub fn read() -> Options? {
-  var start: week.Time? = none, refill: Refill? = none, file: Path? = none
+  var start: week.Time? = none, refill: Minutes? = none, file: Path? = none
   var closed = List<Closure>(), lent = List<NamedLoan>(), awaited: AwaitedValue? = none
   for arg in Env.args() {
     if awaited.take() is some(value) {
       match value {
         :start => start = try week.parse(arg)
         :closure => closed.push(try closures.parse(arg))
-        :refill => refill = try Refill.of(try arg.parse_digits(10))
+        :refill => refill = try week.parse_minutes(arg)
         :loan => lent.push(try loans.parse(arg.exact_bytes()))
       }
     } else if arg == "--start" and start is none {

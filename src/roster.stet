@@ -1,9 +1,9 @@
 // Writes the turns out over the week's open minutes, as the tool prints them.
-import ./closures { Closure, Refill, is_open, open_minutes }
+import ./closures { Closure, is_open, open_minutes }
 import ./farm_list { NamedFarm }
 import ./stretches { Stretch, end_of, holders, lay_out }
 import ./turns { Turn }
-import ./week
+import ./week { Minutes }
 
 // `layout` has each turn's stretches.
 pub fn format(farms: [NamedFarm], turns: [Turn], layout: [List<Stretch>]) -> Text {
@@ -71,7 +71,7 @@ spec fn lines_of(name: Str, share: Int, stretches: [Stretch], count: Int) -> [u8
 pub proof fn each_open_minute_has_one_line(
   start: week.Time,
   closures: [Closure],
-  refill: Refill,
+  refill: Minutes,
   turns: [Turn],
   minute: week.Time,
 ) {

@@ -1,15 +1,15 @@
 // Takes every step from a list of farms to its roster.
-import ./closures { Closure, Refill, open_minutes }
+import ./closures { Closure, open_minutes }
 import ./farm_list { NamedFarm }
 import ./loans { NamedLoan, UnknownFarm, find_farms }
 import ./refusals { Refusal, check_lending, check_lines, check_turns }
 import ./roster
 import ./stretches { lay_out }
 import ./turns { max_farms, plan }
-import ./week
+import ./week { Minutes }
 
 // All that shapes a roster, apart from the farms.
-pub data Terms { start: week.Time, closed: List<Closure>, refill: Refill, loans: List<NamedLoan> }
+pub data Terms { start: week.Time, closed: List<Closure>, refill: Minutes, loans: List<NamedLoan> }
 
 // Returns the roster as it's printed, or fails with an UnknownFarm or a Refusal.
 pub fn make_roster(listed: [NamedFarm], terms: Terms) -> Text {

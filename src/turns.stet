@@ -1,12 +1,11 @@
 // Works out each farm's share, and how long its turn is before any loan.
 import ./refusals { Refusal }
 import ./shares { apportion }
-import ./week
+import ./week { Minutes }
 
 pub const max_farms = 1000
 
 pub type Area = Int where 1 <= it <= 9_999_999  // In hundredths of an acre.
-pub type Minutes = Int where 0 <= it <= 10_079
 
 pub data Farm { area: Area, fill: Minutes, drain: Minutes }
 

@@ -1,4 +1,4 @@
-// Times of the week, such as "Mon 06:00".
+// Times of the week, such as "Mon 06:00", and numbers of minutes.
 
 pub const minutes_per_day = 24 * 60
 pub const minutes = 7 * minutes_per_day
@@ -10,6 +10,11 @@ pub type Time = Int where 0 <= it < minutes
 
 // Minutes since midnight.
 pub type TimeOfDay = Int where 0 <= it < minutes_per_day
+
+// The length of a fill, a drain, a refill or a loan.
+pub type Minutes = Int where 0 <= it <= 10_079
+
+pub fn parse_minutes(digits: [u8]) -> Minutes? { Minutes.of(try digits.parse_digits(10)) }
 
 // Sunday wraps to Monday (R8).
 pub fn later(time: Time, by_minutes: Size) -> Time { (time + by_minutes) % minutes }
