@@ -1,11 +1,10 @@
 // Reads the list of farms, and finds the first thing that's wrong with it.
+import ./names { as_compared, is_name, name_key, parse_name }
 import ./rows { Row, Splitter }
 import ./turns { Area, Farm, max_farms }
 import ./week
 
 const header: List<Text> = ["farm", "acres", "fill", "drain"]
-const max_name_code_points = 60
-const formula_signs = ascii_set("=+-@")  // A spreadsheet may run a cell that begins with one.
 
 pub data NamedFarm { name: Text, farm: Farm }
 
@@ -123,9 +122,6 @@ fn Parser.add_row(edit self, row: Row) {
   @keys.push(key)
 }
 
-// Two names are duplicates if they have the same key (R2).
-fn name_key(name: Str) -> Text { name.replace("\u{a0}", " ").trim_chars(" ") }
-
 fn is_header(fields: [List<u8>]) -> Bool { fields == header.map(word => copy word.bytes) }
 
 fn parse_farm(fields: [List<u8>]) -> NamedFarm? {
@@ -156,13 +152,6 @@ fn parse_farm(fields: [List<u8>]) -> NamedFarm? {
   }
 }
 
-pub fn parse_name(field: [u8]) -> Str? {
-  name = try field.utf8()
-  if field.any(byte => byte is 0x00..=0x1f | 0x7f | '"') { return none }
-  if field.first() is some(first) and formula_signs.has(first) { return none }
-  if 1 <= name.char_count() <= max_name_code_points { name } else { none }
-}
-
 // Reads acres, such as "2.5", as hundredths (R3).
 fn parse_area(field: [u8]) -> Area? {
   (whole, decimals) = field.cut('.')
@@ -187,16 +176,6 @@ spec fn has_unique_names(farms: [NamedFarm]) -> Bool {
   every i in 0..farms.size {
     every j in 0..i { as_compared(farms[i].name) != as_compared(farms[j].name) }
   }
-}
-
-// R2: every no-break space is read as a space, and spaces at either end are dropped.
-spec fn as_compared(name: Str) -> [u8] { name.bytes.replace([0xc2, 0xa0], [' ']).trim_chars(" ") }
-
-spec fn is_name(field: [u8]) -> Bool {
-  field.utf8() is not none
-    and 1 <= field.char_count() <= 60
-    and field[0] is not '=' | '+' | '-' | '@'
-    and every byte in field { byte >= 32 and byte != 127 and byte != '"' }
 }
 
 spec fn is_acres(field: [u8]) -> Bool {

@@ -1,5 +1,6 @@
 // Minutes that one farm lends to another (R11).
-import ./farm_list { NamedFarm, parse_name }
+import ./farm_list { NamedFarm }
+import ./names { parse_name }
 import ./turns { Turn }
 import ./week { Minutes }
 
@@ -17,15 +18,10 @@ pub fn parse(value: [u8]) -> NamedLoan? {
   if lender == borrower { return none }
 
   NamedLoan {
-    lender: try parse_party(lender),
-    borrower: try parse_party(borrower),
+    lender: try parse_name(lender),
+    borrower: try parse_name(borrower),
     minutes: try week.parse_minutes(minutes),
   }
-}
-
-// The list drops the spaces around a name, so no farm's has any.
-fn parse_party(field: [u8]) -> Str? {
-  if field.starts_with(" ") or field.ends_with(" ") { none } else { parse_name(field) }
 }
 
 // Finds each loan's farms in the list, or fails with the first name that isn't there.
