@@ -6,6 +6,7 @@ import server/scenarios { CommandResult, run_command, write_file }
 import ./week
 
 const top = "farm,acres,fill,drain\n"
+const three_farms = "{top}Ali,10,30,0\nBano,20,20,0\nChand,30,10,40\n"
 const usage = `usage: roster [--start "Ddd HH:MM"] [--closed FROM-TO]... [--refill N] [--lend FARM,FARM,N]... [FILE]`
 
 fn with_tool(scene: fn()) { scenarios.run(main, autostart: false, scene) }
@@ -25,7 +26,7 @@ fn expect_failure(outcome: CommandResult, exit_code: Int, words: Str) {
   expect outcome.stderr.ends_with("\n") and outcome.stderr.count("\n") == 1
 }
 
-test "the owner's examples of rosters" with scenarios {
+test "a turn is a share by acreage, plus the fill, less the drain" with scenarios {
   with_tool(() => {
     write_file("farms.csv", "{top}Ali,10,30,0\nBano,20,20,0\nChand,30,10,40\n")
     expect run_command("farms.csv") == printed([
@@ -36,10 +37,19 @@ test "the owner's examples of rosters" with scenarios {
 
     expect run_command("", input: "{top}Solo,2.5,45,15\n")
       == printed(["Solo,Mon 06:00,Mon 06:00,10050,10080"])
+  })
+}
 
+test "the turns go round from the start, and Sunday wraps to Monday" with scenarios {
+  with_tool(() => {
     expect run_command("--start 'Sun 23:30'", input: "{top}A,1,1,0\nB,1,0,0\n")
       == printed(["A,Sun 23:30,Thu 11:31,5040,5041", "B,Thu 11:31,Sun 23:30,5039,5039"])
+  })
+}
 
+test "CRLF, blank lines, spaces around a field and an unended last line are all fine"
+    with scenarios {
+  with_tool(() => {
     expect run_command(
       "--start 'Mon 00:00'",
       input: "farm,acres,fill,drain\r\n\r\n North Field , 0.5 ,0,0\r\nB,1.25,0,0\r\nC,1.75,0,0",
@@ -49,28 +59,56 @@ test "the owner's examples of rosters" with scenarios {
         "B,Tue 00:00,Thu 12:00,3600,3600",
         "C,Thu 12:00,Mon 00:00,5040,5040",
       ])
+  })
+}
 
+test "a farm is too short unless its share exceeds its drain" with scenarios {
+  with_tool(() => {
     expect run_command("", input: "{top}A,99,0,0\nB,1,0,101\n")
       == printed(["A,Mon 06:00,Mon 05:59,10079,10079", "B,Mon 05:59,Mon 06:00,102,1"])
+    expect run_command("", input: "{top}A,99,0,0\nB,1,0,102\n") == refused(5, "too short: B")
+    expect run_command("--closed 'Tue 06:00-Mon 06:00'", input: "{top}A,99,0,0\nB,1,0,100\n")
+      == refused(5, "too short: B")
   })
 }
 
-test "the owner's examples of failures" with scenarios {
+test "there's no water if the fills take all the open minutes" with scenarios {
   with_tool(() => {
-    expect run_command("", input: "{top}A,99,0,0\nB,1,0,102\n") == refused(5, "too short: B")
     expect run_command("", input: "{top}A,1,5040,0\nB,1,5040,60\n") == refused(5, "no water")
+    expect run_command("--closed 'Mon 07:00-Mon 06:00'", input: three_farms)
+      == refused(5, "no water")
+  })
+}
+
+test "a bad line is reported with its number, and blank lines count" with scenarios {
+  with_tool(() => {
     expect run_command("", input: "{top}A,1,0,0\n\nA,2,0,0\n") == refused(4, "line 4: duplicate")
     expect run_command("", input: "{top}A,1.234,0,0\n") == refused(4, "line 2: malformed")
-    expect run_command("", input: "{top}") == refused(4, "no farms")
-    expect run_command("absent.csv")
-      == refused(3, "missing file: \"absent.csv\": no such file or folder")
-    expect run_command("--start 'Mon 24:00'", input: "{top}A,1,0,0\n") == refused(2, usage)
   })
 }
 
-const three_farms = "{top}Ali,10,30,0\nBano,20,20,0\nChand,30,10,40\n"
+test "a header alone has no farms" with scenarios {
+  with_tool(() => {
+    expect run_command("", input: "{top}") == refused(4, "no farms")
+  })
+}
 
-test "the owner's examples of rosters with closures" with scenarios {
+test "a FILE that isn't there is missing" with scenarios {
+  with_tool(() => {
+    expect run_command("absent.csv")
+      == refused(3, "missing file: \"absent.csv\": no such file or folder")
+  })
+}
+
+test "a start, a closure or a loan that can't be is a usage failure" with scenarios {
+  with_tool(() => {
+    expect run_command("--start 'Mon 24:00'", input: "{top}A,1,0,0\n") == refused(2, usage)
+    expect run_command("--closed 'Wed 06:00-Wed 06:00'", input: three_farms) == refused(2, usage)
+    expect run_command("--lend Ali,Ali,10", input: three_farms) == refused(2, usage)
+  })
+}
+
+test "a turn that meets a closure pauses, and everyone bears the loss by acreage" with scenarios {
   with_tool(() => {
     expect run_command("--closed 'Wed 06:00-Thu 06:00'", input: three_farms) == printed([
       "Ali,Mon 06:00,Tue 06:27,1437,1467",
@@ -78,19 +116,31 @@ test "the owner's examples of rosters with closures" with scenarios {
       "Bano,Thu 06:00,Fri 06:40,,1480",
       "Chand,Fri 06:40,Mon 06:00,4310,4280",
     ])
+  })
+}
 
+test "a refill that runs past the start puts off the first turn" with scenarios {
+  with_tool(() => {
     expect run_command("--refill 0150 --closed 'Sun 20:00-Mon 05:30'", input: three_farms)
       == printed([
         "Ali,Mon 08:00,Tue 10:27,1557,1587",
         "Bano,Tue 10:27,Thu 14:40,3113,3133",
         "Chand,Thu 14:40,Sun 20:00,4670,4640",
       ])
+  })
+}
 
+test "closures may overlap or touch, in any order" with scenarios {
+  with_tool(() => {
     expect run_command(
       "--closed 'Thu 18:00-Fri 00:00' --start 'Mon 00:00' --closed 'Thu 00:00-Thu 12:00' --closed 'Thu 06:00-Thu 18:00'",
       input: "{top}A,1,0,0\nB,1,0,0\n",
     ) == printed(["A,Mon 00:00,Thu 00:00,4320,4320", "B,Fri 00:00,Mon 00:00,4320,4320"])
+  })
+}
 
+test "a daily closure and its refill cut the turns every night" with scenarios {
+  with_tool(() => {
     expect run_command("--closed 22:00-04:00 --refill 30", input: "{top}A,1,20,0\nB,2,10,10\n")
       == printed([
         "A,Mon 06:00,Mon 22:00,2443,960",
@@ -103,7 +153,11 @@ test "the owner's examples of rosters with closures" with scenarios {
         "B,Sun 04:30,Sun 22:00,,1050",
         "B,Mon 04:30,Mon 06:00,,90",
       ])
+  })
+}
 
+test "a refill may run into another closure" with scenarios {
+  with_tool(() => {
     expect run_command(
       "--closed 'Tue 10:00-Tue 11:00' --closed 'Tue 11:30-Tue 13:00' --refill 60",
       input: "{top}Solo,2.5,45,15\n",
@@ -111,13 +165,72 @@ test "the owner's examples of rosters with closures" with scenarios {
   })
 }
 
-test "the owner's examples of failures with closures" with scenarios {
+test "a loan moves its minutes from one turn to another, and changes no share" with scenarios {
   with_tool(() => {
-    expect run_command("--closed 'Mon 07:00-Mon 06:00'", input: three_farms)
-      == refused(5, "no water")
-    expect run_command("--closed 'Tue 06:00-Mon 06:00'", input: "{top}A,99,0,0\nB,1,0,100\n")
+    expect run_command("--lend Ali,Chand,120", input: three_farms) == printed([
+      "Ali,Mon 06:00,Tue 08:27,1677,1587",
+      "Bano,Tue 08:27,Thu 16:40,3353,3373",
+      "Chand,Thu 16:40,Mon 06:00,5030,5120",
+    ])
+  })
+}
+
+test "all the loans count together, so a farm may pass on what it borrows" with scenarios {
+  with_tool(() => {
+    expect run_command(
+      "--lend Ali,Bano,2000 --lend Chand,Ali,1000 --lend Chand,Ali,0500 --lend Bano,Chand,0",
+      input: three_farms,
+    )
+      == printed([
+        "Ali,Mon 06:00,Tue 02:07,1677,1207",
+        "Bano,Tue 02:07,Fri 19:40,3353,5373",
+        "Chand,Fri 19:40,Mon 06:00,5030,3500",
+      ])
+  })
+}
+
+test "a loan can change whose turn meets a closure" with scenarios {
+  with_tool(() => {
+    expect run_command("--closed 'Wed 06:00-Thu 06:00' --lend Bano,Ali,1500", input: three_farms)
+      == printed([
+        "Ali,Mon 06:00,Wed 06:00,1437,2880",
+        "Ali,Thu 06:00,Thu 07:27,,87",
+        "Bano,Thu 07:27,Fri 06:40,2873,1393",
+        "Chand,Fri 06:40,Mon 06:00,4310,4280",
+      ])
+  })
+}
+
+test "a farm with no fill may lend all but a minute" with scenarios {
+  with_tool(() => {
+    expect run_command(
+      "--lend 'Gul Khan,Noor-2,5039' --start 'Sun 23:30'",
+      input: "{top}Gul Khan,5,0,0\nNoor-2,5,0,0\n",
+    ) == printed(["Gul Khan,Sun 23:30,Sun 23:31,5040,1", "Noor-2,Sun 23:31,Sun 23:30,5040,10079"])
+  })
+}
+
+test "of the farms that have lent their whole turns, the first in the list is named"
+    with scenarios {
+  with_tool(() => {
+    expect run_command("--lend Chand,Ali,6000 --lend Bano,Ali,3373", input: three_farms)
+      == refused(5, "too short: Bano, after loans")
+  })
+}
+
+test "a loan doesn't save a farm whose share is too short" with scenarios {
+  with_tool(() => {
+    expect run_command("--lend A,B,500", input: "{top}A,99,0,0\nB,1,0,200\n")
       == refused(5, "too short: B")
-    expect run_command("--closed 'Wed 06:00-Wed 06:00'", input: three_farms) == refused(2, usage)
+  })
+}
+
+test "the first unknown farm is reported, ahead of a lack of water" with scenarios {
+  with_tool(() => {
+    expect run_command(
+      "--lend Ali,bano,10 --lend Dara,Ali,10",
+      input: "{top}Ali,10,6000,0\nBano,20,6000,0\n",
+    ) == refused(4, "unknown farm: bano")
   })
 }
 
@@ -135,58 +248,11 @@ test "a refill changes nothing without a closure, and can leave no open minute" 
 
 test "a week with no open minute is reported after the input's faults" with scenarios {
   with_tool(() => {
-    dry = "--closed 06:00-18:00 --closed 18:00-06:00"
-    expect_failure(run_command("{dry} absent"), 3, "missing file")
-    expect run_command(dry, input: "{top}A") == refused(4, "line 2: malformed")
-    expect run_command(dry, input: top) == refused(4, "no farms")
-    expect run_command(dry, input: "{top}A,1,0,9") == refused(5, "no water")
-  })
-}
-
-test "the owner's examples of rosters with loans" with scenarios {
-  with_tool(() => {
-    expect run_command("--lend Ali,Chand,120", input: three_farms) == printed([
-      "Ali,Mon 06:00,Tue 08:27,1677,1587",
-      "Bano,Tue 08:27,Thu 16:40,3353,3373",
-      "Chand,Thu 16:40,Mon 06:00,5030,5120",
-    ])
-
-    expect run_command(
-      "--lend Ali,Bano,2000 --lend Chand,Ali,1000 --lend Chand,Ali,0500 --lend Bano,Chand,0",
-      input: three_farms,
-    )
-      == printed([
-        "Ali,Mon 06:00,Tue 02:07,1677,1207",
-        "Bano,Tue 02:07,Fri 19:40,3353,5373",
-        "Chand,Fri 19:40,Mon 06:00,5030,3500",
-      ])
-
-    expect run_command("--closed 'Wed 06:00-Thu 06:00' --lend Bano,Ali,1500", input: three_farms)
-      == printed([
-        "Ali,Mon 06:00,Wed 06:00,1437,2880",
-        "Ali,Thu 06:00,Thu 07:27,,87",
-        "Bano,Thu 07:27,Fri 06:40,2873,1393",
-        "Chand,Fri 06:40,Mon 06:00,4310,4280",
-      ])
-
-    expect run_command(
-      "--lend 'Gul Khan,Noor-2,5039' --start 'Sun 23:30'",
-      input: "{top}Gul Khan,5,0,0\nNoor-2,5,0,0\n",
-    ) == printed(["Gul Khan,Sun 23:30,Sun 23:31,5040,1", "Noor-2,Sun 23:31,Sun 23:30,5040,10079"])
-  })
-}
-
-test "the owner's examples of failures with loans" with scenarios {
-  with_tool(() => {
-    expect run_command("--lend Chand,Ali,6000 --lend Bano,Ali,3373", input: three_farms)
-      == refused(5, "too short: Bano, after loans")
-    expect run_command("--lend A,B,500", input: "{top}A,99,0,0\nB,1,0,200\n")
-      == refused(5, "too short: B")
-    expect run_command(
-      "--lend Ali,bano,10 --lend Dara,Ali,10",
-      input: "{top}Ali,10,6000,0\nBano,20,6000,0\n",
-    ) == refused(4, "unknown farm: bano")
-    expect run_command("--lend Ali,Ali,10", input: three_farms) == refused(2, usage)
+    always_closed = "--closed 06:00-18:00 --closed 18:00-06:00"
+    expect_failure(run_command("{always_closed} absent"), 3, "missing file")
+    expect run_command(always_closed, input: "{top}A") == refused(4, "line 2: malformed")
+    expect run_command(always_closed, input: top) == refused(4, "no farms")
+    expect run_command(always_closed, input: "{top}A,1,0,9") == refused(5, "no water")
   })
 }
 
@@ -406,9 +472,10 @@ test "a name that could pass for a formula is refused" with scenarios {
 
 test "a bad line is reported before a refusal" with scenarios {
   with_tool(() => {
-    dry = top + List.filled_by(1000, i => "F{i},1,11,0\n").join("")
-    expect run_command("", input: dry) == refused(5, "no water")
-    expect run_command("", input: "{dry}Z,1,0,0") == refused(4, "line 1002: too many farms")
+    thousand_farms = top + List.filled_by(1000, i => "F{i},1,11,0\n").join("")
+    expect run_command("", input: thousand_farms) == refused(5, "no water")
+    expect run_command("", input: "{thousand_farms}Z,1,0,0")
+      == refused(4, "line 1002: too many farms")
   })
 }
 
