@@ -3,48 +3,26 @@ import sim
 import system { FakeDisk, FakeEnv, FakeStdin, FakeStdout, FsError }
 import unix { FakeStderr }
 import server/scenarios { CommandResult, run_command, write_file }
-import ./week
 
-const top = "farm,acres,fill,drain\n"
-const three_farms = "{top}Ali,10,30,0\nBano,20,20,0\nChand,30,10,40\n"
-const usage = `usage: roster [--start "Ddd HH:MM"] [--closed FROM-TO]... [--refill N] [--lend FARM,FARM,N]... [FILE]`
+pub const top = "farm,acres,fill,drain\n"
+pub const three_farms = "{top}Ali,10,30,0\nBano,20,20,0\nChand,30,10,40\n"
+pub const usage = `usage: roster [--start "Ddd HH:MM"] [--closed FROM-TO]... [--refill N] [--lend FARM,FARM,N]... [FILE]`
 
-fn with_tool(scene: fn()) { scenarios.run(main, autostart: false, scene) }
+pub fn with_tool(scene: fn()) { scenarios.run(main, autostart: false, scene) }
 
-fn printed(lines: [Str]) -> CommandResult {
+pub fn printed(lines: [Str]) -> CommandResult {
   CommandResult { stdout: "farm,start,end,share,turn\n{lines.join("\n")}\n" }
 }
 
-fn refused(exit_code: Int, message: Str) -> CommandResult {
+pub fn refused(exit_code: Int, message: Str) -> CommandResult {
   CommandResult { exit_code, stderr: "roster: {message}\n" }
 }
 
 // For a failure whose line ends in the system's own words.
-fn expect_failure(outcome: CommandResult, exit_code: Int, words: Str) {
+pub fn expect_failure(outcome: CommandResult, exit_code: Int, words: Str) {
   expect outcome.exit_code == exit_code and outcome.stdout == ""
   expect outcome.stderr.starts_with("roster: {words}: ")
   expect outcome.stderr.ends_with("\n") and outcome.stderr.count("\n") == 1
-}
-
-test "a turn is a share by acreage, plus the fill, less the drain" with scenarios {
-  with_tool(() => {
-    write_file("farms.csv", "{top}Ali,10,30,0\nBano,20,20,0\nChand,30,10,40\n")
-    expect run_command("farms.csv") == printed([
-      "Ali,Mon 06:00,Tue 10:27,1677,1707",
-      "Bano,Tue 10:27,Thu 18:40,3353,3373",
-      "Chand,Thu 18:40,Mon 06:00,5030,5000",
-    ])
-
-    expect run_command("", input: "{top}Solo,2.5,45,15\n")
-      == printed(["Solo,Mon 06:00,Mon 06:00,10050,10080"])
-  })
-}
-
-test "the turns go round from the start, and Sunday wraps to Monday" with scenarios {
-  with_tool(() => {
-    expect run_command("--start 'Sun 23:30'", input: "{top}A,1,1,0\nB,1,0,0\n")
-      == printed(["A,Sun 23:30,Thu 11:31,5040,5041", "B,Thu 11:31,Sun 23:30,5039,5039"])
-  })
 }
 
 test "CRLF, blank lines, spaces around a field and an unended last line are all fine"
@@ -59,24 +37,6 @@ test "CRLF, blank lines, spaces around a field and an unended last line are all 
         "B,Tue 00:00,Thu 12:00,3600,3600",
         "C,Thu 12:00,Mon 00:00,5040,5040",
       ])
-  })
-}
-
-test "a farm is too short unless its share exceeds its drain" with scenarios {
-  with_tool(() => {
-    expect run_command("", input: "{top}A,99,0,0\nB,1,0,101\n")
-      == printed(["A,Mon 06:00,Mon 05:59,10079,10079", "B,Mon 05:59,Mon 06:00,102,1"])
-    expect run_command("", input: "{top}A,99,0,0\nB,1,0,102\n") == refused(5, "too short: B")
-    expect run_command("--closed 'Tue 06:00-Mon 06:00'", input: "{top}A,99,0,0\nB,1,0,100\n")
-      == refused(5, "too short: B")
-  })
-}
-
-test "there's no water if the fills take all the open minutes" with scenarios {
-  with_tool(() => {
-    expect run_command("", input: "{top}A,1,5040,0\nB,1,5040,60\n") == refused(5, "no water")
-    expect run_command("--closed 'Mon 07:00-Mon 06:00'", input: three_farms)
-      == refused(5, "no water")
   })
 }
 
@@ -108,141 +68,12 @@ test "a start, a closure or a loan that can't be is a usage failure" with scenar
   })
 }
 
-test "a turn that meets a closure pauses, and everyone bears the loss by acreage" with scenarios {
-  with_tool(() => {
-    expect run_command("--closed 'Wed 06:00-Thu 06:00'", input: three_farms) == printed([
-      "Ali,Mon 06:00,Tue 06:27,1437,1467",
-      "Bano,Tue 06:27,Wed 06:00,2873,1413",
-      "Bano,Thu 06:00,Fri 06:40,,1480",
-      "Chand,Fri 06:40,Mon 06:00,4310,4280",
-    ])
-  })
-}
-
-test "a refill that runs past the start puts off the first turn" with scenarios {
-  with_tool(() => {
-    expect run_command("--refill 0150 --closed 'Sun 20:00-Mon 05:30'", input: three_farms)
-      == printed([
-        "Ali,Mon 08:00,Tue 10:27,1557,1587",
-        "Bano,Tue 10:27,Thu 14:40,3113,3133",
-        "Chand,Thu 14:40,Sun 20:00,4670,4640",
-      ])
-  })
-}
-
-test "closures may overlap or touch, in any order" with scenarios {
-  with_tool(() => {
-    expect run_command(
-      "--closed 'Thu 18:00-Fri 00:00' --start 'Mon 00:00' --closed 'Thu 00:00-Thu 12:00' --closed 'Thu 06:00-Thu 18:00'",
-      input: "{top}A,1,0,0\nB,1,0,0\n",
-    ) == printed(["A,Mon 00:00,Thu 00:00,4320,4320", "B,Fri 00:00,Mon 00:00,4320,4320"])
-  })
-}
-
-test "a daily closure and its refill cut the turns every night" with scenarios {
-  with_tool(() => {
-    expect run_command("--closed 22:00-04:00 --refill 30", input: "{top}A,1,20,0\nB,2,10,10\n")
-      == printed([
-        "A,Mon 06:00,Mon 22:00,2443,960",
-        "A,Tue 04:30,Tue 22:00,,1050",
-        "A,Wed 04:30,Wed 12:03,,453",
-        "B,Wed 12:03,Wed 22:00,4887,597",
-        "B,Thu 04:30,Thu 22:00,,1050",
-        "B,Fri 04:30,Fri 22:00,,1050",
-        "B,Sat 04:30,Sat 22:00,,1050",
-        "B,Sun 04:30,Sun 22:00,,1050",
-        "B,Mon 04:30,Mon 06:00,,90",
-      ])
-  })
-}
-
-test "a refill may run into another closure" with scenarios {
-  with_tool(() => {
-    expect run_command(
-      "--closed 'Tue 10:00-Tue 11:00' --closed 'Tue 11:30-Tue 13:00' --refill 60",
-      input: "{top}Solo,2.5,45,15\n",
-    ) == printed(["Solo,Mon 06:00,Tue 10:00,9810,1680", "Solo,Tue 14:00,Mon 06:00,,8160"])
-  })
-}
-
-test "a loan moves its minutes from one turn to another, and changes no share" with scenarios {
-  with_tool(() => {
-    expect run_command("--lend Ali,Chand,120", input: three_farms) == printed([
-      "Ali,Mon 06:00,Tue 08:27,1677,1587",
-      "Bano,Tue 08:27,Thu 16:40,3353,3373",
-      "Chand,Thu 16:40,Mon 06:00,5030,5120",
-    ])
-  })
-}
-
-test "all the loans count together, so a farm may pass on what it borrows" with scenarios {
-  with_tool(() => {
-    expect run_command(
-      "--lend Ali,Bano,2000 --lend Chand,Ali,1000 --lend Chand,Ali,0500 --lend Bano,Chand,0",
-      input: three_farms,
-    )
-      == printed([
-        "Ali,Mon 06:00,Tue 02:07,1677,1207",
-        "Bano,Tue 02:07,Fri 19:40,3353,5373",
-        "Chand,Fri 19:40,Mon 06:00,5030,3500",
-      ])
-  })
-}
-
-test "a loan can change whose turn meets a closure" with scenarios {
-  with_tool(() => {
-    expect run_command("--closed 'Wed 06:00-Thu 06:00' --lend Bano,Ali,1500", input: three_farms)
-      == printed([
-        "Ali,Mon 06:00,Wed 06:00,1437,2880",
-        "Ali,Thu 06:00,Thu 07:27,,87",
-        "Bano,Thu 07:27,Fri 06:40,2873,1393",
-        "Chand,Fri 06:40,Mon 06:00,4310,4280",
-      ])
-  })
-}
-
-test "a farm with no fill may lend all but a minute" with scenarios {
-  with_tool(() => {
-    expect run_command(
-      "--lend 'Gul Khan,Noor-2,5039' --start 'Sun 23:30'",
-      input: "{top}Gul Khan,5,0,0\nNoor-2,5,0,0\n",
-    ) == printed(["Gul Khan,Sun 23:30,Sun 23:31,5040,1", "Noor-2,Sun 23:31,Sun 23:30,5040,10079"])
-  })
-}
-
-test "of the farms that have lent their whole turns, the first in the list is named"
-    with scenarios {
-  with_tool(() => {
-    expect run_command("--lend Chand,Ali,6000 --lend Bano,Ali,3373", input: three_farms)
-      == refused(5, "too short: Bano, after loans")
-  })
-}
-
-test "a loan doesn't save a farm whose share is too short" with scenarios {
-  with_tool(() => {
-    expect run_command("--lend A,B,500", input: "{top}A,99,0,0\nB,1,0,200\n")
-      == refused(5, "too short: B")
-  })
-}
-
 test "the first unknown farm is reported, ahead of a lack of water" with scenarios {
   with_tool(() => {
     expect run_command(
       "--lend Ali,bano,10 --lend Dara,Ali,10",
       input: "{top}Ali,10,6000,0\nBano,20,6000,0\n",
     ) == refused(4, "unknown farm: bano")
-  })
-}
-
-test "a refill changes nothing without a closure, and can leave no open minute" with scenarios {
-  with_tool(() => {
-    for refill in ["0", "10079", "{"0".repeat(300)}7"] {
-      expect run_command("--refill {refill}", input: "{top}A,1,0,0\n")
-        == printed(["A,Mon 06:00,Mon 06:00,10080,10080"])
-    }
-
-    expect run_command("--closed 00:00-00:01 --refill 1439", input: "{top}A,1,0,0\n")
-      == refused(5, "no water")
   })
 }
 
@@ -253,62 +84,6 @@ test "a week with no open minute is reported after the input's faults" with scen
     expect run_command(always_closed, input: "{top}A") == refused(4, "line 2: malformed")
     expect run_command(always_closed, input: top) == refused(4, "no farms")
     expect run_command(always_closed, input: "{top}A,1,0,9") == refused(5, "no water")
-  })
-}
-
-test "a loan can't leave a farm with no more than its fill" with scenarios {
-  with_tool(() => {
-    expect run_command("--lend Ali,Bano,1677", input: three_farms)
-      == refused(5, "too short: Ali, after loans")
-    expect run_command("--lend Ali,Bano,1676", input: three_farms) == printed([
-      "Ali,Mon 06:00,Mon 06:31,1677,31",
-      "Bano,Mon 06:31,Thu 18:40,3353,5049",
-      "Chand,Thu 18:40,Mon 06:00,5030,5000",
-    ])
-  })
-}
-
-test "a farm is too short if none of its lines outlasts its fill" with scenarios {
-  with_tool(() => {
-    expect run_command("--closed 22:00-04:00", input: "{top}A,957,0,0\nB,3,30,0\nC,6690,0,0\n")
-      == refused(5, "too short: B, split by a closure")
-  })
-}
-
-test "a loan can leave a farm with no line that outlasts its fill" with scenarios {
-  with_tool(() => {
-    closed = "--closed 'Mon 06:25-Tue 06:25'"
-    expect run_command("{closed} --lend Ali,Bano,1412", input: three_farms)
-      == refused(5, "too short: Ali, split by a closure")
-    expect run_command("{closed} --lend Ali,Bano,1411", input: three_farms) == printed([
-      "Ali,Mon 06:00,Mon 06:25,1437,25",
-      "Ali,Tue 06:25,Tue 06:56,,31",
-      "Bano,Tue 06:56,Fri 06:40,2873,4304",
-      "Chand,Fri 06:40,Mon 06:00,4310,4280",
-    ])
-  })
-}
-
-test "a loan or another start can give a farm the one line that it needs" with scenarios {
-  with_tool(() => {
-    input = "{top}Gul\u{a0}Khan,957,0,0\nB,3,30,0\nNoor-2,6690,0,0\n"
-    expect run_command("--closed 22:00-04:00 --lend 'Gul\u{a0}Khan,Noor-2,13'", input: input)
-      == printed([
-        "Gul\u{a0}Khan,Mon 06:00,Mon 21:29,942,929",
-        "B,Mon 21:29,Mon 22:00,3,31",
-        "B,Tue 04:00,Tue 04:02,,2",
-        "Noor-2,Tue 04:02,Tue 22:00,6585,1078",
-        "Noor-2,Wed 04:00,Wed 22:00,,1080",
-        "Noor-2,Thu 04:00,Thu 22:00,,1080",
-        "Noor-2,Fri 04:00,Fri 22:00,,1080",
-        "Noor-2,Sat 04:00,Sat 22:00,,1080",
-        "Noor-2,Sun 04:00,Sun 22:00,,1080",
-        "Noor-2,Mon 04:00,Mon 06:00,,120",
-      ])
-
-    later = run_command("--closed 22:00-04:00 --start 'Mon 06:16'", input: input)
-    expect later.exit_code == 0
-    expect later.stdout.lines()[2..4] == ["B,Mon 21:58,Mon 22:00,3,2", "B,Tue 04:00,Tue 04:31,,31"]
   })
 }
 
@@ -329,16 +104,6 @@ test "a farm that has lent too much is named ahead of one that's split" with sce
   })
 }
 
-test "the week's last line and its first don't count as one" with scenarios {
-  with_tool(() => {
-    closed = "--closed 'Mon 06:20-Mon 05:40'"
-    expect run_command(closed, input: "{top}A,1,30,0")
-      == refused(5, "too short: A, split by a closure")
-    expect run_command("{closed} --start 'Mon 05:40'", input: "{top}A,1,30,0")
-      == printed(["A,Mon 05:40,Mon 06:20,10,40"])
-  })
-}
-
 test "an unknown farm comes after the input's faults, and before any refusal" with scenarios {
   with_tool(() => {
     expect_failure(run_command("--lend A,Z,0 absent"), 3, "missing file")
@@ -355,25 +120,6 @@ test "a refusal without the loans comes before one that they cause" with scenari
       == refused(5, "no water")
     expect run_command("--lend A,B,10079", input: "{top}A,99,0,0\nB,1,0,200")
       == refused(5, "too short: B")
-  })
-}
-
-test "a refusal says that it's after loans exactly when the list alone gives a roster" (
-  fill: u8,
-  drain: u8,
-  lent: week.Minutes,
-  borrowed: week.Minutes,
-) with scenarios {
-  with_tool(() => {
-    input = "{top}A,99,{fill},0\nB,1,{fill},{drain}\n"
-    alone = run_command("", input: input)
-    outcome = run_command("--lend A,B,{lent} --lend B,A,{borrowed}", input: input)
-    if alone.exit_code != 0 {
-      expect outcome == alone and alone == refused(5, "too short: B")
-    } else if outcome.exit_code != 0 {
-      lender = if lent > borrowed { "A" } else { "B" }
-      expect outcome == refused(5, "too short: {lender}, after loans")
-    }
   })
 }
 
