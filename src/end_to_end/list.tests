@@ -1,0 +1,31 @@
+// The form of the list of farms, and the faults in it (R1).
+import server/scenarios { run_command }
+import ../main { printed, refused, top, with_tool }
+
+test "CRLF, blank lines, spaces around a field and an unended last line are all fine"
+    with scenarios {
+  with_tool(() => {
+    expect run_command(
+      "--start 'Mon 00:00'",
+      input: "farm,acres,fill,drain\r\n\r\n North Field , 0.5 ,0,0\r\nB,1.25,0,0\r\nC,1.75,0,0",
+    )
+      == printed([
+        "North Field,Mon 00:00,Tue 00:00,1440,1440",
+        "B,Tue 00:00,Thu 12:00,3600,3600",
+        "C,Thu 12:00,Mon 00:00,5040,5040",
+      ])
+  })
+}
+
+test "a bad line is reported with its number, and blank lines count" with scenarios {
+  with_tool(() => {
+    expect run_command("", input: "{top}A,1,0,0\n\nA,2,0,0\n") == refused(4, "line 4: duplicate")
+    expect run_command("", input: "{top}A,1.234,0,0\n") == refused(4, "line 2: malformed")
+  })
+}
+
+test "a header alone has no farms" with scenarios {
+  with_tool(() => {
+    expect run_command("", input: "{top}") == refused(4, "no farms")
+  })
+}
