@@ -18,6 +18,9 @@ test "a path that leads to no file is missing, and a folder can't be read" with 
     }
 
     expect run_command("folder") == refused(3, `cannot read: "folder": it's a folder`)
+
+    write_file("lists/north.csv", "{top}Ali,10,30,0\n")
+    expect_failure(run_command("lists"), 3, "cannot read")
   })
 }
 

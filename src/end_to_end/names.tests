@@ -2,6 +2,13 @@
 import server/scenarios { run_command }
 import ../main { printed, refused, three_farms, top, usage, with_tool }
 
+test "a name's limit of 60 counts code points, and not bytes" with scenarios {
+  with_tool(() => {
+    expect run_command("", input: "{top}{"ਖ".repeat(60)},1,0,0\n{"b".repeat(61)},1,0,0\n")
+      == refused(4, "line 3: malformed")
+  })
+}
+
 test "a name that could pass for a formula is refused" with scenarios {
   with_tool(() => {
     expect run_command("", input: "{top}A=B+C@D,10,30,0\n =1+1,20,20,0\n")
@@ -15,6 +22,13 @@ test "a row that's pasted in again with a no-break space is a duplicate" with sc
   with_tool(() => {
     expect run_command("", input: three_farms.replace("Bano", "Ali\u{a0},10,30,0\nBano"))
       == refused(4, "line 3: duplicate")
+  })
+}
+
+test "a loan has to spell a no-break space as the list does, even to lend nothing" with scenarios {
+  with_tool(() => {
+    expect run_command("--lend 'Gul Khan,Bano,0'", input: "{top}Gul\u{a0}Khan,5,0,0\nBano,5,0,0\n")
+      == refused(4, "unknown farm: Gul Khan")
   })
 }
 

@@ -111,6 +111,28 @@ test "a loan or another start can give a farm the one line that it needs" with s
   })
 }
 
+test "a loan between two other farms can split the turn that lies between them" with scenarios {
+  with_tool(() => {
+    arguments = "--closed 22:00-04:00 --start 'Mon 06:16'"
+    input = "{top}A,957,0,0\nB,3,30,0\nC,6690,0,0\n"
+    expect run_command(arguments, input: input) == printed([
+      "A,Mon 06:16,Mon 21:58,942,942",
+      "B,Mon 21:58,Mon 22:00,3,2",
+      "B,Tue 04:00,Tue 04:31,,31",
+      "C,Tue 04:31,Tue 22:00,6585,1049",
+      "C,Wed 04:00,Wed 22:00,,1080",
+      "C,Thu 04:00,Thu 22:00,,1080",
+      "C,Fri 04:00,Fri 22:00,,1080",
+      "C,Sat 04:00,Sat 22:00,,1080",
+      "C,Sun 04:00,Sun 22:00,,1080",
+      "C,Mon 04:00,Mon 06:16,,136",
+    ])
+
+    expect run_command("{arguments} --lend A,C,1", input: input)
+      == refused(5, "too short: B, split by a closure")
+  })
+}
+
 test "the week's last line and its first don't count as one" with scenarios {
   with_tool(() => {
     closed = "--closed 'Mon 06:20-Mon 05:40'"
