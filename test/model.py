@@ -4,6 +4,7 @@ import os
 import random
 import re
 import subprocess
+from collections import Counter, namedtuple
 
 DAYS = "Mon Tue Wed Thu Fri Sat Sun".split()
 BOM = b"\xef\xbb\xbf"
@@ -11,6 +12,12 @@ USAGE = (
     'usage: roster [--start "Ddd HH:MM"] [--closed FROM-TO]... [--refill N]'
     " [--lend FARM,FARM,N]... [FILE]"
 )
+
+Farm = namedtuple("Farm", "name area fill drain")
+Loan = namedtuple("Loan", "lender borrower minutes")
+
+
+# The model. It's written from SPEC.md, and shares nothing with the program.
 
 
 class Failure(Exception):
@@ -50,11 +57,11 @@ def read_farms(data):
         area, fill, drain = int(acres + decimals.ljust(2, "0")), int(fill), int(drain)
         if not 1 <= area <= 9999999 or max(fill, drain) > 10079:
             raise malformed
-        if any(as_compared(farm[0]) == as_compared(name) for farm in farms):
+        if any(as_compared(farm.name) == as_compared(name) for farm in farms):
             raise Failure(4, f"line {number}: duplicate")
         if len(farms) == 1000:
             raise Failure(4, f"line {number}: too many farms")
-        farms.append((name, area, fill, drain))
+        farms.append(Farm(name, area, fill, drain))
     if not farms:
         raise Failure(4, "no farms")
     return farms
@@ -78,51 +85,95 @@ def read_loan(value):
         raise usage
     if not match or match[1] == match[2] or int(match[3]) > 10079:
         raise usage
-    return match[1], match[2], int(match[3])
+    return Loan(match[1], match[2], int(match[3]))
 
 
-def roster(data, time, closed, loans):
-    farms = read_farms(data)
-    names, areas, fills, drains = zip(*farms)
-    for name in [name for loan in loans for name in loan[:2]]:
-        if name not in names:
-            raise Failure(4, f"unknown farm: {name}")
-    open_count = 10080 - len(closed)
-    if sum(fills) >= open_count:
+def check_loan_names(farms, loans):
+    names = [farm.name for farm in farms]
+    for loan in loans:
+        for name in [loan.lender, loan.borrower]:
+            if name not in names:
+                raise Failure(4, f"unknown farm: {name}")
+
+
+def shares_of(farms, open_count):
+    """R4, R5 and R6's first test."""
+    fills = sum(farm.fill for farm in farms)
+    if fills >= open_count:
         raise Failure(5, "no water")
-    pool, total = open_count - sum(fills) + sum(drains), sum(areas)
-    shares = [pool * area // total for area in areas]
-    ranked = sorted(range(len(farms)), key=lambda i: (-(pool * areas[i] % total), i))
+    pool = open_count - fills + sum(farm.drain for farm in farms)
+    total = sum(farm.area for farm in farms)
+    shares = [pool * farm.area // total for farm in farms]
+    ranked = sorted(range(len(farms)), key=lambda i: (-(pool * farms[i].area % total), i))
     for i in ranked[: pool - sum(shares)]:
         shares[i] += 1
+    for farm, share in zip(farms, shares):
+        if share <= farm.drain:
+            raise Failure(5, f"too short: {farm.name}")
+    return shares
+
+
+def turns_of(farms, shares, loans):
+    """R7, and R6's second and third tests."""
     turns = []
-    for (name, _, fill, drain), share in zip(farms, shares):
-        if share <= drain:
-            raise Failure(5, f"too short: {name}")
-        borrowed = sum(minutes for _, borrower, minutes in loans if borrower == name)
-        lent = sum(minutes for lender, _, minutes in loans if lender == name)
-        turns.append(share + fill - drain + borrowed - lent)
-    short = [name for name, turn in zip(names, turns) if turn <= 0]
-    short += [name for name, turn, fill in zip(names, turns, fills) if turn <= fill]
+    for farm, share in zip(farms, shares):
+        borrowed = sum(loan.minutes for loan in loans if loan.borrower == farm.name)
+        lent = sum(loan.minutes for loan in loans if loan.lender == farm.name)
+        turns.append(share + farm.fill - farm.drain + borrowed - lent)
+    short = [farm for farm, turn in zip(farms, turns) if turn <= 0]
+    short += [farm for farm, turn in zip(farms, turns) if turn <= farm.fill]
     if short:
-        raise Failure(5, f"too short: {short[0]}, after loans")
-    output = "farm,start,end,share,turn\n"
-    for name, left, shown_share, fill in zip(names, turns, shares, fills):
-        longest = 0
+        raise Failure(5, f"too short: {short[0].name}, after loans")
+    return turns
+
+
+def stretches_of(farms, turns, start, closed):
+    """R8 and R6's last test. Gives each farm a list of beginnings and ends."""
+    layout, time = [], start
+    for farm, left in zip(farms, turns):
+        stretches = []
         while left > 0:
             while time % 10080 in closed:
                 time += 1
             begin = time
             while left > 0 and time % 10080 not in closed:
                 time, left = time + 1, left - 1
-            output += f"{name},{clock(begin)},{clock(time)},{shown_share},{time - begin}\n"
-            shown_share, longest = "", max(longest, time - begin)
-        if longest <= fill:
-            raise Failure(5, f"too short: {name}, split by a closure")
+            stretches.append((begin, time))
+        if max(end - begin for begin, end in stretches) <= farm.fill:
+            raise Failure(5, f"too short: {farm.name}, split by a closure")
+        layout.append(stretches)
+    return layout
+
+
+def format_roster(farms, shares, layout):
+    output = "farm,start,end,share,turn\n"
+    for farm, shown_share, stretches in zip(farms, shares, layout):
+        for begin, end in stretches:
+            output += f"{farm.name},{clock(begin)},{clock(end)},{shown_share},{end - begin}\n"
+            shown_share = ""
     return output
 
 
-def generate(rng):
+def roster(data, start, closed, loans):
+    farms = read_farms(data)
+    check_loan_names(farms, loans)
+    shares = shares_of(farms, 10080 - len(closed))
+    turns = turns_of(farms, shares, loans)
+    return format_roster(farms, shares, stretches_of(farms, turns, start, closed))
+
+
+# Generated input.
+
+
+def plain_list(rows):
+    """Writes out rows of name, acres, fill and drain, below the header."""
+    lines = [f"{name},{acres},{fill},{drain}\n" for name, acres, fill, drain in rows]
+    return "".join(["farm,acres,fill,drain\n"] + lines).encode()
+
+
+def generate_messy_list(rng):
+    """Returns the bytes of a list of up to five farms, with padding, and often with damage."""
+
     def padding(byte):
         return byte * rng.choice([0, 0, 0, 0, 1, 2, 300])
 
@@ -166,8 +217,11 @@ def generate_loan(rng, names):
     return bytes(value)
 
 
-def check(rng, data, start, closures=(), refill=None, loans=()):
-    """Runs the program with its options in any order, and returns the exit code."""
+# The comparisons. Each `try_` function makes up one case, and returns its exit code.
+
+
+def compare(rng, data, start, closures=(), refill=None, loans=()):
+    """Runs the program and the model, with the options in any order, and returns the exit code."""
     options = [("--start", clock(start))] + [("--lend", value) for value in loans]
     for period, *times in closures:
         spelled = [clock(time) if period == 10080 else clock(time)[4:] for time in times]
@@ -187,51 +241,62 @@ def check(rng, data, start, closures=(), refill=None, loans=()):
     return run.returncode
 
 
-rng = random.Random(1)
-exit_codes = {check(rng, generate(rng), rng.randrange(10080)) for _ in range(2000)}
-assert exit_codes == {0, 4, 5}, exit_codes
+def try_messy_list(rng):
+    return compare(rng, generate_messy_list(rng), rng.randrange(10080))
 
-# With closures, the input is valid, and equal farms often end their turns just at a closure.
-outcomes = []
-for _ in range(1000):
+
+def try_closures(rng):
+    """The list is valid, and equal farms often end their turns just at a closure."""
     rows = [
-        f"F{i},{rng.choice([1, 1, 2])},{rng.choice([0, 0, 0, 30])},{rng.choice([0, 0, 0, 200])}\n"
+        (f"F{i}", rng.choice([1, 1, 2]), rng.choice([0, 0, 0, 30]), rng.choice([0, 0, 0, 200]))
         for i in range(rng.choice([1, 2, 3, 4, 60]))
     ]
-    data = "".join(["farm,acres,fill,drain\n"] + rows).encode()
     start = rng.randrange(0, 10080, rng.choice([1, 360]))
     closures = [generate_closure(rng) for _ in range(rng.randrange(5))]
     refill = rng.choice([None, None, 0, 1, 360, rng.randrange(1440), rng.randrange(10080)])
-    outcomes.append(check(rng, data, start, closures, refill))
-assert outcomes.count(0) > 500 and outcomes.count(5) > 50, outcomes
+    return compare(rng, plain_list(rows), start, closures, refill)
 
-# The runtime uses U+10FEFF to stand for the byte FF in an argument, but a name may really have it.
-all_names = ["A", "a", "AA", "Gul Khan", "1-1", "\U0010feff", "🌾" * 60]
-outcomes = []
-for _ in range(2000):
+
+def try_loans(rng):
+    # The runtime uses U+10FEFF to stand for the byte FF in an argument, but a name may have it too.
+    all_names = ["A", "a", "AA", "Gul Khan", "1-1", "\U0010feff", "🌾" * 60]
     names = rng.sample(all_names, rng.randrange(2, 7))
-    rows = [f"{name},1,{rng.choice([0, 420, 840])},{rng.choice([0, 420])}\n" for name in names]
-    data = "".join(["farm,acres,fill,drain\n"] + rows).encode()
+    rows = [(name, 1, rng.choice([0, 420, 840]), rng.choice([0, 420])) for name in names]
     closures = [generate_closure(rng) for _ in range(rng.choice([0, 0, 1]))]
     loans = [generate_loan(rng, names) for _ in range(rng.randrange(1, 5))]
-    outcomes.append(check(rng, data, rng.randrange(10080), closures, loans=loans))
-assert all(outcomes.count(exit_code) > 50 for exit_code in [0, 2, 4, 5]), outcomes
+    return compare(rng, plain_list(rows), rng.randrange(10080), closures, loans=loans)
 
-# These lists always have water enough, but a night often cuts a turn before its long fill ends.
-outcomes = []
-for _ in range(300):
-    rows = [f"F{i},{rng.choice([1, 30])},{rng.choice([360, 719, 720])},0\n" for i in range(3)]
-    data = "".join(["farm,acres,fill,drain\n"] + rows).encode()
+
+def try_split_turns(rng):
+    """There's always water enough, but a night often cuts a turn before its long fill ends."""
+    rows = [(f"F{i}", rng.choice([1, 30]), rng.choice([360, 719, 720]), 0) for i in range(3)]
     loans = [f"F0,F2,{rng.randrange(60)}".encode()] * rng.randrange(2)
     start = rng.randrange(0, 10080, rng.choice([1, 120]))
-    outcomes.append(check(rng, data, start, [(1440, 22 * 60, 4 * 60)], loans=loans))
-assert outcomes.count(0) > 50 and outcomes.count(5) > 50, outcomes
+    return compare(rng, plain_list(rows), start, [(1440, 22 * 60, 4 * 60)], loans=loans)
 
-# These names often differ only in their spaces. A loan still has to spell them as the list does.
-outcomes = []
-for _ in range(500):
+
+def try_spaces_in_names(rng):
+    """Names often differ only in their spaces. A loan still has to spell them as the list does."""
     names = ["".join(rng.choices("AA \xa0\xa0", k=rng.randrange(1, 5))) for _ in range(3)]
-    data = f"farm,acres,fill,drain\n{names[0]},1,0,0\n{names[1]},1,0,0\n".encode()
     loans = [generate_loan(rng, names) for _ in range(rng.randrange(2))]
-    outcomes.append(check(rng, data, 0, loans=loans))
-assert all(outcomes.count(exit_code) > 50 for exit_code in [0, 2, 4]), outcomes
+    return compare(rng, plain_list((name, 1, 0, 0) for name in names[:2]), 0, loans=loans)
+
+
+def repeat(try_case, runs, more_than):
+    """Tries that many cases, from a generator of their own.
+
+    They have to end in just the exit codes in `more_than`, each more often than it says, so that
+    they can't all pass by failing early.
+    """
+    rng = random.Random(try_case.__name__)
+    counts = Counter(try_case(rng) for _ in range(runs))
+    summary = f"{try_case.__name__} gave the exit codes {counts}"
+    assert counts.keys() == more_than.keys(), summary
+    assert all(counts[exit_code] > floor for exit_code, floor in more_than.items()), summary
+
+
+repeat(try_messy_list, 2000, more_than={0: 0, 4: 0, 5: 0})
+repeat(try_closures, 1000, more_than={0: 500, 5: 50})
+repeat(try_loans, 2000, more_than={0: 50, 2: 50, 4: 50, 5: 50})
+repeat(try_split_turns, 300, more_than={0: 50, 5: 50})
+repeat(try_spaces_in_names, 500, more_than={0: 50, 2: 50, 4: 50})
