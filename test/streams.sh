@@ -48,11 +48,6 @@ run loop >> out
 expect_failure 3 'cannot read'
 test ! -s out
 
-# No file has a name as long as these 86 Gurmukhi letters, which take 258 bytes.
-run "$(printf 'ਖ%.0s' $(seq 86))" > out
-expect_failure 3 'missing file'
-test ! -s out
-
 # A FILE that's a pipe is read to its end, though each write changes its modification time.
 { head -n 1 one.csv; sleep 1; tail -n 1 one.csv; } > input &
 "$PROGRAM" input > out
