@@ -299,4 +299,4 @@ repeat(try_messy_list, 2000, more_than={0: 0, 4: 0, 5: 0})
 repeat(try_closures, 1000, more_than={0: 500, 5: 50})
 repeat(try_loans, 2000, more_than={0: 50, 2: 50, 4: 50, 5: 50})
 repeat(try_split_turns, 300, more_than={0: 50, 5: 50})
-repeat(try_spaces_in_names, 500, more_than={0: 50, 2: 50, 4: 50})
+repeat(try_spaces_in_names, 500, more_than={0: 50, 2: 50, 4: 50, 5: 0})
